@@ -1,0 +1,111 @@
+// The service's side of one pupil's term. All that it learns of the pupil comes through `receive`.
+import random
+import ./course { Course, Day, TopicId }
+import ./markbook { Mark, Markbook, Reply }
+import ./outbox { Allowance, Outbox, Question }
+import ./schedule { Kind, Schedule }
+
+pub type Choices = Int where it >= 2, "must be at least 2"
+pub type Wait = Int where it >= 1, "must be at least 1 day"
+
+// The rules that every schedule works under. Both waits are counted from the day of the question.
+pub data Service { allowance: Allowance, choices: Choices, remind_after: Wait, move_on_after: Wait }
+
+// A question or a reminder is only worth sending if its feedback can be paid for too.
+const texts_per_exchange = 2
+
+type Turn { topic: TopicId, asked_on: Day? = none }
+type Newest { question: Question, asked_on: Day, is_reminded: Bool = false }
+
+pub type Tutor {
+  pub readonly outbox: Outbox,
+  pub readonly markbook: Markbook,
+  course: read Course,
+  service: Service,
+  schedule: Schedule,
+  turns: List<Turn>,  // The topic that has gone longest without a question is first.
+  newest: Newest? = none,
+  today: Day = 0,
+  choice_order: random.Rng,
+}
+  claim @outbox.allowance == @service.allowance
+
+pub fn Tutor.new(course: read Course, service: Service, kind: Kind) -> Tutor {
+  Tutor {
+    outbox: Outbox(service.allowance),
+    markbook: Markbook(),
+    course,
+    service,
+    schedule: Schedule(kind),
+    turns: List.filled_by(course.topics.size, topic => Turn { topic }),
+    choice_order: random.new(0),
+  }
+}
+
+pub fn Tutor.start_day(edit self, day: Day) {
+  require @today <= day < @course.days
+
+  @today = day
+}
+
+// Marks a reply that has just arrived, and sends its feedback.
+pub fn Tutor.receive(edit self, reply: Reply) -> Mark? {
+  // A matched reply gets one feedback unless the allowance is spent, and any other gets nothing.
+  claim if result is some(mark) and (old @outbox).room() >= 1 {
+    @outbox.sent == old @outbox.sent + [:feedback(mark.question)]
+  } else {
+    @outbox.sent == old @outbox.sent
+  }
+
+  mark = try @markbook.receive(reply)
+  if @outbox.room() >= 1 { @outbox.send(:feedback(mark.question)) }
+  mark
+}
+
+// Sends a reminder or the next question, if either is due.
+pub fn Tutor.prompt(edit self) {
+  // It never takes the last text, which is kept for feedback.
+  claim @outbox.sent == old @outbox.sent or @outbox.room() >= 1
+
+  if @outbox.room_today(@today, @course.days) < texts_per_exchange { return }
+
+  if @awaited() is some(awaited) {
+    if not awaited.is_reminded and @today - awaited.asked_on >= @service.remind_after {
+      @outbox.send(:reminder(awaited.question))
+      @newest = Newest { ..awaited, is_reminded: true }
+    }
+  } else if @next_topic() is some(topic) {
+    @ask(topic)
+  }
+}
+
+// The newest question, until it's answered or it's time to move on.
+fn Tutor.awaited(self) -> Newest? {
+  newest = try @newest
+  is_recent = @today - newest.asked_on < @service.move_on_after
+  if is_recent and @markbook.is_open(newest.question.number) { newest } else { none }
+}
+
+fn Tutor.next_topic(self) -> TopicId? {
+  // Nobody is asked about a topic before its lesson.
+  claim if result is some(topic) {
+    topic < @course.topics.size and @course.topics[topic].lesson_day <= @today
+  }
+
+  candidates = @turns.filter_map(turn => {
+    is_taught = @course.topics[turn.topic].lesson_day <= @today
+    if is_taught and turn.asked_on != @today { turn.topic } else { none }
+  })
+
+  @schedule.choose(candidates)
+}
+
+fn Tutor.ask(edit self, topic: TopicId) {
+  proved require @outbox.room() >= 1
+
+  question = @markbook.add_question(topic, @choice_order.below(@service.choices))
+  @outbox.send(:question(question))
+  @newest = Newest { question, asked_on: @today }
+  @turns.retain(turn => turn.topic != topic)
+  @turns.push(Turn { topic, asked_on: @today })
+}

@@ -1,0 +1,79 @@
+import ./outbox { Message }
+import ./samples { course_of }
+
+const ample = Service { allowance: 1000, choices: 4, remind_after: 3, move_on_after: 7 }
+
+// Q, R or F for the kind of text, and then its topic.
+fn label(message: Message) -> Text {
+  match message {
+    :question(question) => "Q{question.topic}"
+    :reminder(question) => "R{question.topic}"
+    :feedback(question) => "F{question.topic}"
+  }
+}
+
+// Runs a term, and lists each day's texts. On the days in `replies_on`, the pupil answers every
+// question that comes.
+fn texts(course: Course, service: Service, replies_on: [Day]) -> List<Text> {
+  var tutor = Tutor(course, service, :fixed), days = List<Text>()
+  for day in 0..course.days {
+    before = tutor.outbox.sent.size
+    tutor.start_day(day)
+    tutor.prompt()
+    while replies_on.has(day) and tutor.awaited() is some(awaited) {
+      _ = tutor.receive(Reply { number: awaited.question.number, choice: 0 })
+      tutor.prompt()
+    }
+
+    today = tutor.outbox.sent[before..]
+    if not today.is_empty() {
+      days.push("{day}: {today.map(message => label(message)).join(" ")}")
+    }
+  }
+
+  days
+}
+
+test "topics are taken in turn, once a day at most, and from the day of their lesson" {
+  course = course_of("A,,5,\nB,,5,\nC,,5,2027-01-05\n", days: 2)
+  expect texts(course, ample, [0, 1]) == ["0: Q0 F0 Q1 F1", "1: Q2 F2 Q0 F0 Q1 F1"]
+}
+
+test "a silent pupil gets one reminder, and later a new question" {
+  expect texts(course_of("A,,5,\nB,,5,\n", days: 15), ample, [])
+    == ["0: Q0", "3: R0", "7: Q1", "10: R1", "14: Q0"]
+}
+
+test "there's no reminder if the tutor moves on first" {
+  expect texts(course_of("A,,5,\n", days: 7), Service { ..ample, move_on_after: 3 }, [])
+    == ["0: Q0", "3: Q0", "6: Q0"]
+}
+
+test "the allowance is spread over the term" {
+  expect texts(course_of("A,,5,\n", days: 6), Service { ..ample, allowance: 4 }, [0, 1, 2, 3, 4, 5])
+    == ["1: Q0 F0", "4: Q0 F0"]
+}
+
+test "a pupil who was away catches up on what wasn't spent" {
+  course = course_of("A,,5,\nB,,5,\nC,,5,\nD,,5,\n", days: 3)
+  expect texts(course, Service { ..ample, allowance: 6 }, [2]) == ["0: Q0", "2: F0 Q1 F1 Q2 F2"]
+}
+
+test "nothing is asked if its feedback couldn't be paid for" {
+  expect texts(course_of("A,,5,\n"), Service { ..ample, allowance: each(0, 1) }, []) == []
+}
+
+test "late replies are still marked once the allowance is spent, but get no feedback" {
+  course = course_of("A,,5,\nB,,5,\n", days: 3)
+  var tutor = Tutor(course, Service { ..ample, allowance: 3, move_on_after: 1 }, :fixed)
+  for day in 0..3 {
+    tutor.start_day(day)
+    tutor.prompt()
+  }
+
+  for number in 1..=2 {
+    expect tutor.receive(Reply { number, choice: 0 }) is not none
+  }
+
+  expect tutor.outbox.sent.map(message => label(message)) == ["Q0", "Q1", "F0"]
+}
