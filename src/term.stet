@@ -14,9 +14,9 @@ pub type Event = sent(Message) | has_phone | answered(Answer) | arrived(Reply, M
 type LateReply { reply: Reply, arrives_on: Day }
 
 pub type Term {
-  pub readonly pupil: Pupil,
   pub readonly tutor: Tutor,
   pub readonly events: List<(Day, Event)> = [],
+  pupil: Pupil,
   in_transit: List<LateReply> = [],
 }
 
@@ -75,3 +75,7 @@ fn Term.prompt(edit self, day: Day) {
 fn Term.log_texts(edit self, day: Day, from: Size) {
   for message in @tutor.outbox.sent[from..] { @events.push((day, :sent(message))) }
 }
+
+pub fn Term.exam_recall(self) -> F64 { @pupil.exam_recall() }
+
+pub fn Term.phone_evenings(self) -> Size { @pupil.has_phone.count(has_phone => has_phone) }

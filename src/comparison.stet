@@ -1,0 +1,139 @@
+// Runs every pupil under every schedule, and adds up the results.
+import parallel
+import ./sample { Sample }
+import ./schedule { Kind }
+import ./term { Setup, Term }
+import ./tutor { Service }
+
+pub type PupilCount = Int where it >= 1, "must be at least 1"
+
+// The work is always split the same way, so that the sums round alike on any number of cores.
+const parts = 64
+
+// Totals over a group's pupils, apart from `most_texts`, which is one pupil's.
+pub data Traffic {
+  questions: Int,
+  feedback: Int,
+  reminders: Int,
+  most_texts: Int,
+  replies: Int,
+  unmatched: Int,
+}
+
+// How one schedule did. `leads` has its exam recall less each schedule's, pupil by pupil.
+pub data Outcome { kind: Kind, recall: Sample, leads: List<Sample>, traffic: Traffic }
+
+// `outcomes`, like `leads`, is in the order of `Kind.all`.
+pub data Group {
+  pupils: Int,
+  phone_evenings: Int,
+  most_evenings: Int,
+  recall_without_texts: Sample,
+  outcomes: List<Outcome>,
+}
+
+pub data Comparison { everyone: Group, least_access: Group }
+
+pub fn compare(setup: Setup, pupils: PupilCount) -> Comparison {
+  silent = Setup { ..setup, service: Service { ..setup.service, allowance: 0 } }
+
+  // Pupils with the same number of phone evenings are pooled, so memory doesn't grow with `pupils`.
+  pools = parallel.fold(
+    pupils,
+    parts,
+    Map<Int, Group>(),
+    (edit pools, at) => pool(edit pools, one_pupil(setup, silent, at + 1)),
+    (edit pools, take later) => {
+      for _, group in later { pool(edit pools, group) }
+    },
+  )
+
+  rising = pools.values().sorted_by(group => group.most_evenings)
+  least = lowest_quarter(rising.map(group => group.pupils))
+  Comparison { everyone: merged(rising), least_access: merged(rising[..least]) }
+}
+
+// Returns how many of the first pools it takes to hold a quarter of the pupils.
+fn lowest_quarter(sizes: [Int]) -> Size {
+  claim result <= sizes.size
+  claim if sizes.sum() > 0 { 4 * sizes[..result].sum() >= sizes.sum() }
+  claim every fewer in 0..result { 4 * sizes[..fewer].sum() < sizes.sum() }
+
+  quarter = sizes.sum().ceil_div(4)
+  var held = 0
+  for at, size in sizes {
+    if held >= quarter { return at }
+    held += size
+  }
+
+  sizes.size
+}
+
+fn one_pupil(setup: Setup, silent: Setup, number: Int) -> Group {
+  left_alone = term.run(silent, :fixed, number)
+  evenings = left_alone.phone_evenings()
+  terms = Kind.all.map(kind => term.run(setup, kind, number))
+  recalls = terms.map(run => run.exam_recall())
+  Group {
+    pupils: 1,
+    phone_evenings: evenings,
+    most_evenings: evenings,
+    recall_without_texts: Sample.of(left_alone.exam_recall()),
+    outcomes: Kind.all.map(kind => Outcome {
+      kind,
+      recall: Sample.of(recalls[Int(kind)]),
+      leads: recalls.map(other => Sample.of(recalls[Int(kind)] - other)),
+      traffic: traffic_of(terms[Int(kind)]),
+    }),
+  }
+}
+
+fn traffic_of(run: Term) -> Traffic {
+  sent = run.tutor.outbox.sent
+  book = run.tutor.markbook
+  Traffic {
+    questions: sent.count(message => message is :question(_)),
+    feedback: sent.count(message => message is :feedback(_)),
+    reminders: sent.count(message => message is :reminder(_)),
+    most_texts: sent.size,
+    replies: book.replies.size,
+    unmatched: book.replies.size - book.entries.count(entry => entry.reply is not none),
+  }
+}
+
+fn pool(edit pools: Map<Int, Group>, group: Group) {
+  if edit pools.get(group.most_evenings) is some(peers) {
+    peers.merge(group)
+  } else {
+    pools[group.most_evenings] = group
+  }
+}
+
+fn merged(groups: [Group]) -> Group {
+  var total = groups[0]
+  for group in groups[1..] { total.merge(group) }
+  total
+}
+
+fn Group.merge(edit self, other: Group) {
+  @pupils += other.pupils
+  @phone_evenings += other.phone_evenings
+  @most_evenings = max(@most_evenings, other.most_evenings)
+  @recall_without_texts.merge(other.recall_without_texts)
+  for at, outcome in other.outcomes { @outcomes[at].merge(outcome) }
+}
+
+fn Outcome.merge(edit self, other: Outcome) {
+  @recall.merge(other.recall)
+  for at, lead in other.leads { @leads[at].merge(lead) }
+  @traffic.merge(other.traffic)
+}
+
+fn Traffic.merge(edit self, other: Traffic) {
+  @questions += other.questions
+  @feedback += other.feedback
+  @reminders += other.reminders
+  @most_texts = max(@most_texts, other.most_texts)
+  @replies += other.replies
+  @unmatched += other.unmatched
+}

@@ -1,0 +1,62 @@
+import ./pupil { Population }
+import ./samples { course_of, usual_setup }
+import ./term { Event }
+
+fn short_term() -> Setup {
+  usual_setup(course_of("A,,9,\nB,A,4,\nC,,6,\n", days: 12), 15)
+}
+
+fn is_mean(sample: Sample, values: [F64]) -> Bool {
+  (sample.mean - values.sum() / F64(values.size)).abs() < 1e-12
+}
+
+fn count_events(terms: [Term], test: fn(Event) -> Bool) -> Int {
+  terms.sum(run => run.events.count(((_, event)) => test(event)))
+}
+
+// Works out a group's figures from the logs of these pupils, one at a time.
+fn expect_group(group: Group, setup: Setup, numbers: [Int]) {
+  silent = Setup { ..setup, service: Service { ..setup.service, allowance: 0 } }
+  alone = numbers.map(number => term.run(silent, :fixed, number))
+  expect group.pupils == numbers.size
+  expect group.phone_evenings == count_events(alone, event => event is :has_phone)
+  expect group.most_evenings == alone.map(run => run.phone_evenings()).max()
+  expect is_mean(group.recall_without_texts, alone.map(run => run.exam_recall()))
+
+  expect group.outcomes.map(outcome => outcome.kind) == Kind.all
+  for outcome in group.outcomes {
+    terms = numbers.map(number => term.run(setup, outcome.kind, number))
+    expect is_mean(outcome.recall, terms.map(run => run.exam_recall()))
+    for at, other in group.outcomes {
+      expect is_mean(outcome.leads[at], [outcome.recall.mean - other.recall.mean])
+    }
+
+    expect outcome.traffic == Traffic {
+      questions: count_events(terms, event => event is :sent(:question(_))),
+      feedback: count_events(terms, event => event is :sent(:feedback(_))),
+      reminders: count_events(terms, event => event is :sent(:reminder(_))),
+      most_texts: terms.map(run => run.tutor.outbox.sent.size).max() else panic("there are pupils"),
+      replies: count_events(terms, event => event is :arrived(_, _)),
+      unmatched: count_events(terms, event => event is :arrived(_, none)),
+    }
+  }
+}
+
+test "both groups match a plain count over their pupils" {
+  pupils = each(1, 2, 4, 5, 9, 150)
+  setup = Setup { ..short_term(), seed: each(1, -7) }
+  numbers = List.filled_by(pupils, at => Int(at) + 1)
+  evenings = numbers.map(number => term.run(setup, :fixed, number).phone_evenings())
+  quartile = evenings.sorted()[(pupils - 1) / 4]
+
+  comparison = compare(setup, pupils)
+  expect_group(comparison.everyone, setup, numbers)
+  expect_group(comparison.least_access, setup, numbers.filter(n => evenings[n - 1] <= quartile))
+}
+
+test "if everyone has the same access, everyone has the least" {
+  access = each(0, 100)
+  usual = short_term()
+  population = Population { ..usual.population, least_access: access, most_access: access }
+  expect compare(Setup { ..usual, population }, 8).least_access.pupils == 8
+}
