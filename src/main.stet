@@ -4,21 +4,66 @@ import csv
 import io
 import system
 import time
-import ./course { Course }
+import ./comparison { PupilCount }
+import ./course
+import ./outbox { Allowance }
+import ./pupil { Percent, Population, Speed }
+import ./report
+import ./term { Setup }
+import ./tutor { Choices, Service, Wait }
 
 // Simulates a term of practice questions by text message, and compares review schedules.
 data Options {
   topics: cli.File,  // a CSV file with the columns topic, prerequisites, half_life_days, taught_on
   start: time.Date,  // the first day of term
-  exam: time.Date,   // the day of the exam
-} where start < exam, "--exam has to be after --start"
+  exam: time.Date,  // the day of the exam
+  allowance: Allowance,  // the most texts a pupil is sent in the term, with feedback and reminders
+  choices: Choices = 4,  // the choices in each question, which set the chance of a lucky guess
+  remind_after: Wait = 3,  // days from an unanswered question to its reminder
+  move_on_after: Wait = 7,  // days from an unanswered question to the next question
+  pupils: PupilCount = 1000,  // how many pupils to invent
+  least_access: Percent = 10,  // the lowest share of evenings with a phone that a pupil can expect
+  most_access: Percent = 90,  // the highest such share
+  late: Percent = 20,  // the share of replies that arrive 1 to 5 days late
+  overlooked: Percent = 10,  // the share of texts that are never read
+  forgetting: Speed = 100,  // how fast pupils really forget, where 200 is twice as fast as assumed
+  seed: Int = 1,  // another seed invents other pupils
+}
+  where start < exam, "--exam has to be after --start",
+    least_access <= most_access, "--least-access is above --most-access"
 
 Options is cli.Cli {
-  topics as "TOPICS", start as "--start DATE", exam as "--exam DATE"
+  topics as "TOPICS"
+  start as "--start DATE"
+  exam as "--exam DATE"
+  allowance as "--allowance TEXTS"
+  remind_after as "--remind-after DAYS"
+  move_on_after as "--move-on-after DAYS"
+  least_access as "--least-access PERCENT"
+  most_access as "--most-access PERCENT"
+  late as "--late PERCENT"
+  overlooked as "--overlooked PERCENT"
+  forgetting as "--forgetting PERCENT"
 }
 
-fn read_course(options: Options) -> Course {
-  course.read(io.read_text(options.topics.path()), options.start, options.exam)
+fn read_setup(options: Options) -> Setup {
+  Setup {
+    course: course.read(io.read_text(options.topics.path()), options.start, options.exam),
+    service: Service {
+      allowance: options.allowance,
+      choices: options.choices,
+      remind_after: options.remind_after,
+      move_on_after: options.move_on_after,
+    },
+    population: Population {
+      least_access: options.least_access,
+      most_access: options.most_access,
+      late: options.late,
+      overlooked: options.overlooked,
+      forgetting: options.forgetting,
+    },
+    seed: options.seed,
+  }
 }
 
 fn report_error(exit_code: u8, message: Str) -> u8 {
@@ -28,7 +73,7 @@ fn report_error(exit_code: u8, message: Str) -> u8 {
 fn main() -> u8 {
   options = cli.read<Options>("practice") catch e { return cli.report(e) }
   file = options.topics.text()
-  syllabus = read_course(options) catch e {
+  setup = read_setup(options) catch e {
     return match e {
       io.Error(problem) => report_error(2, "{problem.unquoted()}")
       csv.ParseError(problem) => report_error(1, "{file}: {problem}")
@@ -37,6 +82,8 @@ fn main() -> u8 {
     }
   }
 
-  Console.print("{syllabus.topics.size.with_noun("topic")}, {syllabus.days.with_noun("day")}")
+  output = report.render(setup, comparison.compare(setup, options.pupils))
+  io.write_stdout(output) catch e { return report_error(3, "the output is incomplete: {e}") }
+
   0
 }

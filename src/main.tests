@@ -1,9 +1,9 @@
 // These tests run the real main on a simulated machine.
 import server/scenarios { CommandResult, run_command, write_file }
-import ./samples { header }
+import ./samples { course_of, header }
 
 const maths: [u8] = embed "../examples/maths.csv"
-const dates = "--start 2027-01-04 --exam 2027-03-26"
+const usual = "--start 2027-01-04 --exam 2027-03-26 --allowance 120"
 
 fn with_tool(scene: fn()) {
   scenarios.run(main, autostart: false, () => {
@@ -12,15 +12,45 @@ fn with_tool(scene: fn()) {
   })
 }
 
-test "the example's topics are read" with scenarios {
+test "each option reaches the simulation" with scenarios {
+  setup = Setup {
+    course: course_of("A,,9,\nB,A,4,\n"),
+    service: Service { allowance: 25, choices: 3, remind_after: 2, move_on_after: 5 },
+    population: Population {
+      least_access: 15,
+      most_access: 70,
+      late: 35,
+      overlooked: 5,
+      forgetting: 150,
+    },
+    seed: 8,
+  }
+
+  expected = report.render(setup, comparison.compare(setup, 12))
   with_tool(() => {
-    expect run_command("maths.csv {dates}") == CommandResult { stdout: "12 topics, 81 days\n" }
+    write_file("t.csv", header + "A,,9,\nB,A,4,\n")
+    command = "t.csv --start 2027-01-04 --exam 2027-02-03 --allowance 25 --choices 3 "
+      + "--remind-after 2 --move-on-after 5 --least-access 15 --most-access 70 --late 35 "
+      + "--overlooked 5 --forgetting 150 --seed 8 --pupils 12"
+    expect run_command(command) == CommandResult { stdout: expected }
+  })
+}
+
+test "a command repeats its report, and another seed changes it" with scenarios {
+  with_tool(() => {
+    command = "maths.csv {usual} --pupils 8"
+    first = run_command(command)
+    expect first.stdout.starts_with(
+      "12 topics, 81 days from 2027-01-04 to the exam on 2027-03-26, at most 120 texts a pupil\n"
+    )
+    expect run_command(command) == first
+    expect run_command("{command} --seed 2").stdout != first.stdout
   })
 }
 
 fn expect_sheet_refused(sheet: Str, message: Str) {
   write_file("t.csv", sheet)
-  expect run_command("t.csv {dates}")
+  expect run_command("t.csv {usual}")
     == CommandResult { exit_code: 1, stderr: "practice: t.csv: {message}\n" }
 }
 
@@ -38,12 +68,24 @@ test "a mistake in the sheet is named, and exits with 1" with scenarios {
   })
 }
 
+fn expect_options_refused(options: Str, message: Str) {
+  result = run_command("maths.csv {options}")
+  expect result.exit_code == 2 and result.stdout == ""
+  expect result.stderr.starts_with("practice: {message}")
+}
+
 test "a missing file or a wrong option exits with 2" with scenarios {
   with_tool(() => {
-    expect run_command("x.csv {dates}")
+    expect run_command("x.csv {usual}")
       == CommandResult { exit_code: 2, stderr: "practice: x.csv: no such file or folder\n" }
 
-    backwards = run_command("maths.csv --start 2027-01-04 --exam 2027-01-04")
-    expect backwards.exit_code == 2 and backwards.stderr.contains("--exam has to be after --start")
+    expect_options_refused("--start 2027-01-04 --exam 2027-01-04 --allowance 9", "--exam")
+    expect_options_refused("--start 2027-01-04 --exam 2027-03-26 --allowance -1", "--allowance")
+    expect_options_refused("{usual} --least-access 95", "--least-access is above")
+    expect_options_refused("{usual} --late 101", "--late")
+    expect_options_refused("{usual} --choices 1", "--choices")
+    for option in ["--pupils", "--forgetting", "--remind-after", "--move-on-after"] {
+      expect_options_refused("{usual} {option} 0", option)
+    }
   })
 }

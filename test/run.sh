@@ -18,12 +18,12 @@ expect_text() {
   grep -qF -- "$2" "$1" || { echo "expected '$2' in $1, but got: $(cat "$1")"; exit 1; }
 }
 
-dates='--start 2027-01-04 --exam 2027-03-26'
+usual='--start 2027-01-04 --exam 2027-03-26 --allowance 120'
 printf 'topic,prerequisites,half_life_days,taught_on\nArea,,10,\n' > topics.csv
-expect_exit 0 "$PROGRAM" topics.csv $dates
+expect_exit 0 "$PROGRAM" topics.csv $usual
 expect_text out '1 topic, 81 days'
 
-expect_exit 2 "$PROGRAM" missing.csv $dates
+expect_exit 2 "$PROGRAM" missing.csv $usual
 expect_text err 'no such file or folder'
 
 expect_exit 0 "$PROGRAM" --help
