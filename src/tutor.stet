@@ -36,7 +36,7 @@ pub fn Tutor.new(course: read Course, service: Service, kind: Kind) -> Tutor {
     markbook: Markbook(),
     course,
     service,
-    schedule: Schedule(kind),
+    schedule: Schedule(kind, course),
     turns: List.filled_by(course.topics.size, topic => Turn { topic }),
     choice_order: random.new(0),
   }
@@ -58,6 +58,7 @@ pub fn Tutor.receive(edit self, reply: Reply) -> Mark? {
   }
 
   mark = try @markbook.receive(reply)
+  @schedule.observe(mark, @today)
   if @outbox.room() >= 1 { @outbox.send(:feedback(mark.question)) }
   mark
 }
@@ -97,7 +98,7 @@ fn Tutor.next_topic(self) -> TopicId? {
     if is_taught and turn.asked_on != @today { turn.topic } else { none }
   })
 
-  @schedule.choose(candidates)
+  @schedule.choose(candidates, @today)
 }
 
 fn Tutor.ask(edit self, topic: TopicId) {

@@ -77,3 +77,20 @@ test "late replies are still marked once the allowance is spent, but get no feed
 
   expect tutor.outbox.sent.map(message => label(message)) == ["Q0", "Q1", "F0"]
 }
+
+test "a late reply moves its own topic, from the day that it arrives" {
+  course = course_of("A,,5,\nB,,5,\n")
+  var tutor = Tutor(course, ample, :boxes)
+  for day in [0, 7] {
+    tutor.start_day(day)
+    tutor.prompt()
+  }
+
+  // The right answer about A rests it for three days, and the wrong one about B for one.
+  [a, b] = tutor.markbook.entries.map(entry => entry.question) else panic("two were asked")
+  tutor.start_day(9)
+  _ = tutor.receive(Reply { number: a.number, choice: a.right_choice })
+  _ = tutor.receive(Reply { number: b.number, choice: b.right_choice + 1 })
+  expect [9, 10].map(day => tutor.schedule.choose([0, 1], day)) == [none, 1]
+  expect [11, 12].map(day => tutor.schedule.choose([0], day)) == [none, 0]
+}
