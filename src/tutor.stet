@@ -36,7 +36,7 @@ pub fn Tutor.new(course: read Course, service: Service, kind: Kind) -> Tutor {
     markbook: Markbook(),
     course,
     service,
-    schedule: Schedule(kind, course),
+    schedule: Schedule(kind, course, service.choices),
     turns: List.filled_by(course.topics.size, topic => Turn { topic }),
     choice_order: random.new(0),
   }
@@ -46,6 +46,7 @@ pub fn Tutor.start_day(edit self, day: Day) {
   require @today <= day < @course.days
 
   @today = day
+  @schedule.start_day(@course, day)
 }
 
 // Marks a reply that has just arrived, and sends its feedback.
@@ -58,7 +59,7 @@ pub fn Tutor.receive(edit self, reply: Reply) -> Mark? {
   }
 
   mark = try @markbook.receive(reply)
-  @schedule.observe(mark, @today)
+  @schedule.observe(@course, mark, @today)
   if @outbox.room() >= 1 { @outbox.send(:feedback(mark.question)) }
   mark
 }
@@ -98,7 +99,7 @@ fn Tutor.next_topic(self) -> TopicId? {
     if is_taught and turn.asked_on != @today { turn.topic } else { none }
   })
 
-  @schedule.choose(candidates, @today)
+  @schedule.choose(@course, candidates, @today)
 }
 
 fn Tutor.ask(edit self, topic: TopicId) {

@@ -91,6 +91,6 @@ test "a late reply moves its own topic, from the day that it arrives" {
   tutor.start_day(9)
   _ = tutor.receive(Reply { number: a.number, choice: a.right_choice })
   _ = tutor.receive(Reply { number: b.number, choice: b.right_choice + 1 })
-  expect [9, 10].map(day => tutor.schedule.choose([0, 1], day)) == [none, 1]
-  expect [11, 12].map(day => tutor.schedule.choose([0], day)) == [none, 0]
+  expect [9, 10].map(day => tutor.schedule.choose(course, [0, 1], day)) == [none, 1]
+  expect [11, 12].map(day => tutor.schedule.choose(course, [0], day)) == [none, 0]
 }
