@@ -1,6 +1,7 @@
 // Lays out a comparison for the staff to read.
 import unicode
 import ./comparison { Comparison, Group, Outcome }
+import ./schedule { Kind }
 import ./term { Setup }
 
 pub fn render(setup: Setup, comparison: Comparison) -> Text {
@@ -19,7 +20,8 @@ pub fn render(setup: Setup, comparison: Comparison) -> Text {
 const legend: Text = """
   Recall is the expected share of topics recalled in the exam, without guessing. Texts are the mean
   for a pupil, and Most is the largest total that any pupil was sent. Unmatched replies are repeats,
-  or lack a number and are ambiguous. The pupils are invented.
+  or lack a number and are ambiguous. A ± is a 95% margin for the luck of the draw. It doesn't cover
+  wrong assumptions: these pupils are invented.
 
   """
 
@@ -42,6 +44,23 @@ fn section(title: Str, group: Group) -> Text {
     List<unicode.Align>.filled_by(columns.size, at => if at == 0 { :left } else { :right })
   "{title} ({mean(group.phone_evenings, group.pupils)} phone evenings on average)\n"
     + unicode.format_table(rows, alignments)
+    + "{verdict(group.outcomes)}\n"
+}
+
+// Names a best schedule only if its lead over every other is more than the margin of error.
+fn verdict(outcomes: [Outcome]) -> Text {
+  top = outcomes.max_by(outcome => outcome.recall.mean) else panic("there are schedules")
+  var leads = List<Text>(), is_clear = true
+  for other in Kind.all {
+    if other == top.kind { continue }
+    lead = top.leads[Int(other)]
+    margin = lead.margin() else return "Too few pupils to tell the schedules apart."
+    if lead.mean <= margin { is_clear = false }
+    leads.push("{other.name} by {points(lead.mean)} ± {points(margin)}")
+  }
+
+  opening = if is_clear { "Best" } else { "Too close to call" }
+  "{opening}: {top.kind.name} leads {leads.join(" and ")} points."
 }
 
 fn row(outcome: Outcome, pupils: Int) -> List<Text> {
@@ -59,4 +78,7 @@ fn row(outcome: Outcome, pupils: Int) -> List<Text> {
 
 fn mean(total: Int, pupils: Int) -> Text { (F64(total) / F64(pupils)).to_fixed(1) }
 
-pub fn percent(share: F64) -> Text { "{(100.0 * share).to_fixed(1)}%" }
+// The `abs` stops a lead that's 0 but for rounding from printing as -0.0.
+fn points(share: F64) -> Text { (100.0 * share).abs().to_fixed(1) }
+
+pub fn percent(share: F64) -> Text { "{points(share)}%" }

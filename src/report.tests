@@ -1,28 +1,67 @@
 import ./comparison { Traffic }
 import ./sample { Sample }
 
-test "each figure is in its own column" {
-  traffic = Traffic {
-    questions: 45,
-    feedback: 32,
-    reminders: 7,
-    most_texts: 9,
-    replies: 40,
-    unmatched: 5,
+const traffic = Traffic {
+  questions: 45,
+  feedback: 32,
+  reminders: 7,
+  most_texts: 9,
+  replies: 40,
+  unmatched: 5,
+}
+
+// The outcomes for `pairs` of each of two kinds of pupil, given each kind's recall by schedule.
+fn outcomes_of(pairs: Int, one: [F64], other: [F64]) -> List<Outcome> {
+  Kind.all.map(kind => {
+    at = Int(kind)
+    Outcome {
+      kind,
+      recall: alternating(pairs, one[at], other[at]),
+      leads: List.filled_by(3, to => alternating(pairs, one[at] - one[to], other[at] - other[to])),
+      traffic,
+    }
+  })
+}
+
+fn alternating(pairs: Int, one: F64, other: F64) -> Sample {
+  var sample = Sample.of(one)
+  for at in 1..2 * pairs {
+    sample.merge(Sample.of(if at % 2 == 0 { one } else { other }))
   }
 
+  sample
+}
+
+test "each figure is in its own column" {
   group = Group {
     pupils: 10,
     phone_evenings: 123,
     most_evenings: 20,
     recall_without_texts: Sample.of(0.1),
-    outcomes: [Outcome { kind: :fixed, recall: Sample.of(0.456), leads: [], traffic }],
+    outcomes: outcomes_of(5, [0.456, 0.5, 0.6], [0.456, 0.5, 0.6]),
   }
 
-  expect section("Some", group).lines()[..4] == [
+  expect section("Some", group).lines() == [
     "Some (12.3 phone evenings on average)",
     "Schedule  Recall  Questions  Feedback  Reminders  Most  Unmatched",
     "no texts   10.0%",
     "fixed      45.6%        4.5       3.2        0.7     9      12.5%",
+    "boxes      50.0%        4.5       3.2        0.7     9      12.5%",
+    "adaptive   60.0%        4.5       3.2        0.7     9      12.5%",
+    "Too few pupils to tell the schedules apart.",
   ]
+}
+
+test "a steady lead is clear, however much the pupils differ from each other" {
+  expect verdict(outcomes_of(25, [0.1, 0.12, 0.11], [0.8, 0.82, 0.81]))
+    == "Best: boxes leads fixed by 2.0 ± 0.0 and adaptive by 1.0 ± 0.0 points."
+}
+
+test "a lead within its margin isn't called, even if it isn't over the runner-up" {
+  expect verdict(outcomes_of(25, [0.5, 0.49, 0.38], [0.5, 0.49, 0.58]))
+    == "Too close to call: fixed leads boxes by 1.0 ± 0.0 and adaptive by 2.0 ± 2.8 points."
+}
+
+test "a tie has no winner" {
+  expect verdict(outcomes_of(25, [0.5; 3], [0.5; 3])).starts_with("Too close to call")
 }
