@@ -6,9 +6,11 @@ import system
 import time
 import ./comparison { PupilCount }
 import ./course
+import ./diary
 import ./outbox { Allowance }
 import ./pupil { Percent, Population, Speed }
 import ./report
+import ./schedule { Kind }
 import ./term { Setup }
 import ./tutor { Choices, Service, Wait }
 
@@ -28,6 +30,7 @@ data Options {
   overlooked: Percent = 10,  // the share of texts that are never read
   forgetting: Speed = 100,  // how fast pupils really forget, where 200 is twice as fast as assumed
   seed: Int = 1,  // another seed invents other pupils
+  diary: PupilCount?,  // in place of the report, show the term of the pupil with this number
 }
   where start < exam, "--exam has to be after --start",
     least_access <= most_access, "--least-access is above --most-access"
@@ -44,6 +47,7 @@ Options is cli.Cli {
   late as "--late PERCENT"
   overlooked as "--overlooked PERCENT"
   forgetting as "--forgetting PERCENT"
+  diary as "--diary PUPIL"
 }
 
 fn read_setup(options: Options) -> Setup {
@@ -82,7 +86,12 @@ fn main() -> u8 {
     }
   }
 
-  output = report.render(setup, comparison.compare(setup, options.pupils))
+  output = if options.diary is some(number) {
+    Kind.all.map(kind => diary.render(setup, kind, number)).join("\n")
+  } else {
+    report.render(setup, comparison.compare(setup, options.pupils))
+  }
+
   io.write_stdout(output) catch e { return report_error(3, "the output is incomplete: {e}") }
 
   0

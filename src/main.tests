@@ -48,6 +48,20 @@ test "a command repeats its report, and another seed changes it" with scenarios 
   })
 }
 
+test "the diary shows the same pupil as the report, under each schedule" with scenarios {
+  with_tool(() => {
+    lines = run_command("maths.csv {usual} --diary 1").stdout.lines().map(line => "{line}")
+    endings = lines.filter(line => line.starts_with("Sent "))
+    summary = run_command("maths.csv {usual} --pupils 1").stdout
+    expect endings.size == 3
+    for at, row in summary.lines()[5..8] {
+      [name, recall, _, _, _, texts, _] = row.words().list() else panic("a row has seven columns")
+      expect lines.has("Pupil 1 under the {name} schedule")
+      expect endings[at] == "Sent {texts} of 120 texts. Expected exam recall is {recall}."
+    }
+  })
+}
+
 fn expect_sheet_refused(sheet: Str, message: Str) {
   write_file("t.csv", sheet)
   expect run_command("t.csv {usual}")
@@ -84,7 +98,7 @@ test "a missing file or a wrong option exits with 2" with scenarios {
     expect_options_refused("{usual} --least-access 95", "--least-access is above")
     expect_options_refused("{usual} --late 101", "--late")
     expect_options_refused("{usual} --choices 1", "--choices")
-    for option in ["--pupils", "--forgetting", "--remind-after", "--move-on-after"] {
+    for option in ["--pupils", "--diary", "--forgetting", "--remind-after", "--move-on-after"] {
       expect_options_refused("{usual} {option} 0", option)
     }
   })
