@@ -47,6 +47,9 @@ fn section(title: Str, group: Group) -> Text {
     + "{verdict(group.outcomes)}\n"
 }
 
+// A smaller lead than this prints as 0.0 points.
+const least_lead = 0.0005
+
 // Names a best schedule only if its lead over every other is more than the margin of error.
 fn verdict(outcomes: [Outcome]) -> Text {
   top = outcomes.max_by(outcome => outcome.recall.mean) else panic("there are schedules")
@@ -55,7 +58,7 @@ fn verdict(outcomes: [Outcome]) -> Text {
     if other == top.kind { continue }
     lead = top.leads[Int(other)]
     margin = lead.margin() else return "Too few pupils to tell the schedules apart."
-    if lead.mean <= margin { is_clear = false }
+    if lead.mean <= margin or lead.mean < least_lead { is_clear = false }
     leads.push("{other.name} by {points(lead.mean)} ± {points(margin)}")
   }
 
@@ -78,7 +81,7 @@ fn row(outcome: Outcome, pupils: Int) -> List<Text> {
 
 fn mean(total: Int, pupils: Int) -> Text { (F64(total) / F64(pupils)).to_fixed(1) }
 
-// The `abs` stops a lead that's 0 but for rounding from printing as -0.0.
-fn points(share: F64) -> Text { (100.0 * share).abs().to_fixed(1) }
+// Rounding first stops a lead that's 0 but for rounding from printing as -0.0.
+fn points(share: F64) -> Text { (100.0 * share).round_to(1).to_fixed(1) }
 
 pub fn percent(share: F64) -> Text { "{points(share)}%" }

@@ -65,3 +65,9 @@ test "a lead within its margin isn't called, even if it isn't over the runner-up
 test "a tie has no winner" {
   expect verdict(outcomes_of(25, [0.5; 3], [0.5; 3])).starts_with("Too close to call")
 }
+
+test "a lead too small to print has no winner either, however steady it is" {
+  recalls = [0.0001, 0.0002, 0.0003]
+  expect verdict(outcomes_of(25, recalls, recalls)).starts_with("Too close to call")
+  expect points(-1e-18) == "0.0"
+}
