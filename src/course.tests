@@ -56,3 +56,13 @@ test "each topic keeps its prerequisites, and comes after them" (needs: [(FewTop
 
   expect found == Set.of(needs.map(((a, b)) => "{a} {b}"))
 }
+
+test "a damaged sheet is read or refused, and never panics" (position: u8, byte: u8?) {
+  var rows = copy "A,,5,2026-12-01\n\"B, b\",A,7.5,\nC,\"A;B, b\",5,2027-01-10\n".bytes
+  at = Int(position) % rows.size
+  if byte is some(damage) { rows[at] = damage } else { rows.truncate(at) }
+  sheet = course_of(rows.utf8_lossy()) catch _ { return }
+  for id, topic in sheet.topics {
+    expect topic.lesson_day < sheet.days and topic.prerequisites.all(needed => needed < id)
+  }
+}

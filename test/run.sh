@@ -23,6 +23,30 @@ printf 'topic,prerequisites,half_life_days,taught_on\nArea,,10,\n' > topics.csv
 expect_exit 0 "$PROGRAM" topics.csv $usual
 expect_text out '1 topic, 81 days'
 
+# A large service: 40 topics in a chain, and 20,000 pupils. In both groups, every schedule has to
+# beat sending nothing, and keep to the allowance.
+echo 'topic,prerequisites,half_life_days,taught_on' > many.csv
+echo 'T1,,20,' >> many.csv
+for n in $(seq 2 40); do echo "T$n,T$((n - 1)),$((5 + n % 20))," >> many.csv; done
+expect_exit 0 "$PROGRAM" many.csv $usual --pupils 20000
+expect_text out 'Everyone: 20,000 pupils'
+awk '
+  /^no texts/ { alone = $3 + 0 }
+  /^(fixed|boxes|adaptive) / && $2 + 0 > alone && $6 <= 120 { good += 1 }
+  END { exit good != 6 }
+' out || { echo "a schedule did no good, or overspent: $(cat out)"; exit 1; }
+
+# The report doesn't depend on how the threads happen to run.
+mv out first
+expect_exit 0 "$PROGRAM" many.csv $usual --pupils 20000
+diff first out
+
+largest=9223372036854775807
+expect_exit 0 "$PROGRAM" topics.csv --start 2027-01-04 --exam 2127-01-04 --pupils 2 \
+  --allowance $largest --choices $largest --remind-after $largest --forgetting $largest \
+  --seed $largest
+if grep -qE 'NaN|Infinity' out; then echo "a figure isn't a number: $(cat out)"; exit 1; fi
+
 expect_exit 2 "$PROGRAM" missing.csv $usual
 expect_text err 'no such file or folder'
 
