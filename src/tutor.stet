@@ -89,11 +89,6 @@ fn Tutor.awaited(self) -> Newest? {
 }
 
 fn Tutor.next_topic(self) -> TopicId? {
-  // Nobody is asked about a topic before its lesson.
-  claim if result is some(topic) {
-    topic < @course.topics.size and @course.topics[topic].lesson_day <= @today
-  }
-
   candidates = @turns.filter_map(turn => {
     is_taught = @course.topics[turn.topic].lesson_day <= @today
     if is_taught and turn.asked_on != @today { turn.topic } else { none }
@@ -104,6 +99,9 @@ fn Tutor.next_topic(self) -> TopicId? {
 
 fn Tutor.ask(edit self, topic: TopicId) {
   proved require @outbox.room() >= 1
+
+  // Nobody is asked about a topic before its lesson.
+  proved require topic < @course.topics.size and @course.topics[topic].lesson_day <= @today
 
   question = @markbook.add_question(topic, @choice_order.below(@service.choices))
   @outbox.send(:question(question))
