@@ -18,3 +18,28 @@
    same command always prints the same report.
 5. The pupils with the least phone access are shown on their own, and none of them is left out.
 6. Nobody is asked about a topic before its lesson, or learns from a text without the phone.
+
+## Other rules
+- The exam is in the morning, so nothing is sent on its day, and a reply that's due then is lost.
+- Every topic counts equally in the exam, and every pupil attends every lesson.
+- A topic is asked at most once a day. Between equals, the one that has waited longest goes first.
+- A question or a reminder goes only if today's share of the allowance covers it and one feedback.
+  Feedback may overdraw today's share. A very late reply gets none if the allowance is spent.
+- A reply with no number is matched to the newest question, if that's open and the one before isn't.
+  Otherwise it's unmatched. So a late, unnumbered repeat can be marked against the wrong question.
+- An unmatched reply gets no text back, and the schedule doesn't hear of it.
+- A schedule dates a reply from its arrival.
+- A pupil answers at most 6 questions an evening, oldest first, and leaves the number off 1 in 10.
+  A reminder that's read on a later evening is answered again.
+- Each pupil's share of phone evenings is drawn evenly between `--least-access` and `--most-access`.
+  Three evenings in ten just repeat the one before, so the phone comes and goes in stretches.
+- A pupil learns 55% to 90% of a lesson, or of what's missing when feedback is read. That's scaled
+  down, to 0.4 of it at worst, by the recall of the weakest prerequisite.
+- Forgetting speeds are log-normal around the staff's, with a spread of 0.35 between pupils and 0.35
+  between a pupil's topics.
+- A recall multiplies the half-life by 1 + 2 × (1 − the chance of that recall), and feedback by
+  1 + 0.5 × the recall gained. A guess changes nothing, even a lucky one.
+- A schedule is called best only if its lead over each other one, pupil by pupil, is beyond the 95%
+  margin and at least 0.05 points. A group of fewer than 30 pupils gets no verdict.
+- Pupils are numbered from 1. `--diary` takes any number, whatever `--pupils` is.
+- Topics' names are compared without regard to case. A half-life is 0.01 to 100,000 days.
