@@ -1,5 +1,6 @@
 import ./comparison { Traffic }
 import ./sample { Sample }
+import ./samples { course_of, usual_setup }
 
 const traffic = Traffic {
   questions: 45,
@@ -52,6 +53,50 @@ test "each figure is in its own column" {
   ]
 }
 
+test "the least-access section has those pupils' own figures, and their own verdict" {
+  everyone = Group {
+    pupils: 120,
+    phone_evenings: 1800,
+    most_evenings: 28,
+    recall_without_texts: Sample.of(0.2),
+    outcomes: outcomes_of(60, [0.6, 0.7, 0.8], [0.6, 0.7, 0.8]),
+  }
+
+  // These pupils never replied.
+  unanswered = Traffic { ..traffic, feedback: 0, most_texts: 4, replies: 0, unmatched: 0 }
+  least_access = Group {
+    pupils: 30,
+    phone_evenings: 90,
+    most_evenings: 5,
+    recall_without_texts: Sample.of(0.1),
+    outcomes: outcomes_of(15, [0.5, 0.4, 0.3], [0.5, 0.4, 0.3])
+      .map(outcome => Outcome { ..outcome, traffic: unanswered }),
+  }
+
+  setup = usual_setup(course_of("A,,5,\n"), 9)
+  expect render(setup, Comparison { everyone, least_access }) == """
+    1 topic, 30 days from 2027-01-04 to the exam on 2027-02-03, at most 9 texts a pupil
+
+    Everyone: 120 pupils (15.0 phone evenings on average)
+    Schedule  Recall  Questions  Feedback  Reminders  Most  Unmatched
+    no texts   20.0%
+    fixed      60.0%        0.4       0.3        0.1     9      12.5%
+    boxes      70.0%        0.4       0.3        0.1     9      12.5%
+    adaptive   80.0%        0.4       0.3        0.1     9      12.5%
+    Best: adaptive leads fixed by 20.0 ± 0.0 and boxes by 10.0 ± 0.0 points.
+
+    Least phone access: 30 pupils, with the phone on at most 5 evenings (3.0 phone evenings on average)
+    Schedule  Recall  Questions  Feedback  Reminders  Most  Unmatched
+    no texts   10.0%
+    fixed      50.0%        1.5       0.0        0.2     4          -
+    boxes      40.0%        1.5       0.0        0.2     4          -
+    adaptive   30.0%        1.5       0.0        0.2     4          -
+    Best: fixed leads boxes by 10.0 ± 0.0 and adaptive by 20.0 ± 0.0 points.
+
+    {legend}
+    """
+}
+
 test "a steady lead is clear, however much the pupils differ from each other" {
   expect verdict(outcomes_of(25, [0.1, 0.12, 0.11], [0.8, 0.82, 0.81]))
     == "Best: boxes leads fixed by 2.0 ± 0.0 and adaptive by 1.0 ± 0.0 points."
@@ -62,6 +107,13 @@ test "a lead within its margin isn't called, even if it isn't over the runner-up
     == "Too close to call: fixed leads boxes by 1.0 ± 0.0 and adaptive by 2.0 ± 2.8 points."
 }
 
+test "a lead is called as soon as it's beyond its margin" {
+  expect verdict(outcomes_of(25, [0.5, 0.49, 0.371], [0.5, 0.49, 0.571]))
+    == "Best: fixed leads boxes by 1.0 ± 0.0 and adaptive by 2.9 ± 2.8 points."
+  expect verdict(outcomes_of(25, [0.5, 0.49, 0.373], [0.5, 0.49, 0.573]))
+    == "Too close to call: fixed leads boxes by 1.0 ± 0.0 and adaptive by 2.7 ± 2.8 points."
+}
+
 test "a tie has no winner" {
   expect verdict(outcomes_of(25, [0.5; 3], [0.5; 3])).starts_with("Too close to call")
 }
@@ -70,4 +122,11 @@ test "a lead too small to print has no winner either, however steady it is" {
   recalls = [0.0001, 0.0002, 0.0003]
   expect verdict(outcomes_of(25, recalls, recalls)).starts_with("Too close to call")
   expect points(-1e-18) == "0.0"
+}
+
+test "the least lead that's called is 0.05 points" {
+  enough = [0.5, 0.5, 0.50051]
+  too_little = [0.5, 0.5, 0.50049]
+  expect verdict(outcomes_of(25, enough, enough)).starts_with("Best: adaptive")
+  expect verdict(outcomes_of(25, too_little, too_little)).starts_with("Too close to call")
 }
