@@ -110,3 +110,76 @@ test "exam recall is the mean over the topics, on the day of the exam" {
   ]
   expect Pupil { ..Pupil.invent(course, keen, 1, 1), memory }.exam_recall() == 0.3125
 }
+
+fn many_pupils(course: read Course, population: Population) -> List<Pupil> {
+  List.filled_by(4000, number => Pupil.invent(course, population, 1, number))
+}
+
+fn mean(values: [F64]) -> F64 { values.sum() / F64(values.size) }
+
+fn covariance(xs: [F64], ys: [F64]) -> F64 {
+  mean(List.filled_by(xs.size, at => xs[at] * ys[at])) - mean(xs) * mean(ys)
+}
+
+test "pupils who forget at 200% have half the half-lives" (number: u8) {
+  course = course_of("A,,10,\nB,,3,\n")
+  usual = Pupil.invent(course, keen, 1, number).memory
+  fast = Pupil.invent(course, Population { ..keen, forgetting: 200 }, 1, number).memory
+  expect fast.map(curve => 2.0 * curve.half_life) == usual.map(curve => curve.half_life)
+}
+
+test "speeds scatter around the staff's by 0.35 between pupils, and again between topics" {
+  course = course_of("A,,10,\nB,,3,\n")
+  pupils = many_pupils(course, keen)
+  logs_a = pupils.map(pupil => (10.0 / pupil.memory[0].half_life).ln())
+  logs_b = pupils.map(pupil => (3.0 / pupil.memory[1].half_life).ln())
+
+  // What a pupil's two topics share is the pupil's part. Each margin is about four standard errors.
+  between_pupils = covariance(logs_a, logs_b)
+  expect (between_pupils.sqrt() - 0.35).abs() < 0.025
+  for logs in [logs_a, logs_b] {
+    expect mean(logs).abs() < 0.03
+    expect ((covariance(logs, logs) - between_pupils).sqrt() - 0.35).abs() < 0.025
+  }
+}
+
+test "aptitudes are spread evenly from 55% to 90%" {
+  course = course_of("A,,10,\n")
+  aptitudes = many_pupils(course, keen).map(pupil => pupil.aptitude)
+  expect aptitudes.all(aptitude => 0.55 <= aptitude <= 0.9)
+  expect is_about(aptitudes.count(aptitude => aptitude < 0.585), 10)
+  expect is_about(aptitudes.count(aptitude => aptitude > 0.865), 10)
+}
+
+test "shares of phone evenings are spread evenly from the least to the most" {
+  course = course_of("A,,10,\n", days: 500)
+  evenings = many_pupils(course, Population { ..keen, least_access: 20, most_access: 80 })
+    .map(pupil => pupil.has_phone.count(has_phone => has_phone))
+  for (below, percent) in [(175, 25), (250, 50), (325, 75)] {
+    expect is_about(evenings.count(count => count < below), percent)
+  }
+}
+
+test "three evenings in ten repeat the one before, so the phone comes and goes in stretches" {
+  course = course_of("A,,10,\n", days: 21)
+  pupils = many_pupils(course, Population { ..keen, least_access: 50, most_access: 50 })
+  var repeats = 0
+  for day in 1..=20 {
+    repeats += pupils.count(pupil => pupil.has_phone[day] == pupil.has_phone[day - 1])
+  }
+
+  // Half of the other seven come out the same by chance.
+  expect is_about(repeats / 20, 65)
+}
+
+test "the next seed invents new pupils, and doesn't just renumber them" {
+  course = course_of("A,,10,\n")
+  var aptitudes = Set<u64>()
+  for seed in 1..=3 {
+    for number in 1..=10 {
+      aptitudes.add(Pupil.invent(course, keen, seed, number).aptitude.bits())
+    }
+  }
+
+  expect aptitudes.size == 30
+}
