@@ -10,7 +10,9 @@ const keen = Population {
   forgetting: 100,
 }
 
-fn question(number: Size) -> Question { Question { number, topic: 0, right_choice: 2 } }
+fn question(number: Size, topic: TopicId = 0) -> Question {
+  Question { number, topic, right_choice: 2 }
+}
 
 fn outbox_of(messages: [Message]) -> Outbox {
   var outbox = Outbox(messages.size)
@@ -45,6 +47,21 @@ test "a pupil who has forgotten guesses, and is lucky one time in four" {
   answers = answers_of_many("A,,0.01,\n", keen, 20)
   expect answers.size == 4000 and answers.all(answer => answer.is_guess)
   expect is_about(answers.count(answer => answer.reply.choice == 2), 25)
+}
+
+test "a guess falls evenly on however many choices there are" {
+  choices = each(2, 5, 10)
+  course = course_of("A,,0.01,\n")
+  outbox = outbox_of([:question(Question { number: 1, topic: 0, right_choice: 0 })])
+  var times_chosen = List.filled(choices, 0)
+  var pupils = many_pupils(course, keen)
+  for edit pupil in pupils {
+    pupil.start_day(20)
+    answer = pupil.next_answer(outbox, choices) else panic("a keen pupil answers")
+    times_chosen[answer.reply.choice] += 1
+  }
+
+  expect times_chosen.all(times => is_about(times, 100 / choices))
 }
 
 test "a pupil who recalls is right, and learns about 72% of a lesson on average" {
@@ -84,6 +101,64 @@ test "feedback teaches on the evening that it's read, and not before" {
   expect pupil.memory[0] == taught.after_feedback(2, pupil.aptitude)
 }
 
+// On day 10, this pupil recalls A a quarter of the time, B never and C always. B needs A.
+fn pupil_on_day_10(course: read Course) -> Pupil {
+  var pupil = Pupil { ..Pupil.invent(course, keen, 1, 1), aptitude: 0.8 }
+  pupil.start_day(10)
+  pupil.memory = [
+    Curve { level: 1.0, since: 0, half_life: 5.0 },
+    Curve { level: 0.0, since: 0, half_life: 5.0 },
+    Curve { level: 1.0, since: 10, half_life: 5.0 },
+  ]
+  pupil
+}
+
+const three_topics = "A,,5,\nB,A,5,\nC,,5,\n"
+
+test "feedback teaches the topic that was asked, and less of it if a prerequisite is weak" {
+  // A gains 0.8 of what's missing. B's gain is scaled by 0.4 + 0.6 × 0.25.
+  (topic, level) = each((0, 0.25 + 0.75 * 0.8), (1, 0.8 * 0.55))
+  course = course_of(three_topics)
+  var pupil = pupil_on_day_10(course)
+  before = pupil.memory
+  expect pupil.evening(10, outbox_of([:feedback(question(1, topic))])) == []
+  expect (pupil.memory[topic].recall(10) - level).abs() < 1e-12
+  expect every other in 0..3 { other == topic or pupil.memory[other] == before[other] }
+}
+
+test "an answer comes from the memory of the topic that was asked, and leaves the others alone" {
+  course = course_of(three_topics)
+  var pupil = pupil_on_day_10(course)
+  before = pupil.memory
+  outbox = outbox_of(List.filled_by(6, at => :question(question(at + 1, 1 + at % 2))))
+  expect pupil.evening(10, outbox).map(answer => answer.is_guess)
+    == [true, false, true, false, true, false]
+  expect pupil.memory == before
+}
+
+test "feedback is overlooked as often as a question is" {
+  course = course_of("A,,10,\n")
+  outbox = outbox_of([:feedback(question(1))])
+  var pupils = many_pupils(course, Population { ..keen, overlooked: 20 })
+  for edit pupil in pupils { _ = pupil.evening(5, outbox) }
+  expect is_about(pupils.count(pupil => pupil.memory[0].since == 5), 80)
+}
+
+test "the feedback on the night's sixth answer is still read" {
+  course = course_of("A,,0.01,\n")
+  var messages = List<Message>.filled_by(6, at => :question(question(at + 1)))
+  messages.push(:feedback(question(6)))
+  var pupil = Pupil.invent(course, keen, 1, 1)
+  expect pupil.evening(5, outbox_of(messages)).size == 6 and pupil.memory[0].since == 5
+}
+
+test "a reminder that's read on a later evening is answered again" {
+  course = course_of("A,,10,\n")
+  var pupil = Pupil.invent(course, keen, 1, 1)
+  expect pupil.evening(0, outbox_of([:question(question(1))])).size == 1
+  expect pupil.evening(3, outbox_of([:question(question(1)), :reminder(question(1))])).size == 1
+}
+
 test "a pupil answers six questions a night, and doesn't repeat one for its reminder" {
   course = course_of("A,,10,\n")
   var messages: List<Message> = [:question(question(1)), :reminder(question(1))]
@@ -100,6 +175,13 @@ test "a forgotten prerequisite spoils a lesson" {
   var pupil = Pupil.invent(course, keen, 1, 1)
   pupil.start_day(0)
   expect pupil.memory[1].level == 0.4 * pupil.aptitude and pupil.memory[2].level == pupil.aptitude
+}
+
+test "a lesson before the term rests on what was recalled on its own day" {
+  course = course_of("A,,10,2026-10-05\nB,A,10,2026-10-05\n")
+  var pupil = Pupil { ..Pupil.invent(course, keen, 1, 1), aptitude: 0.8 }
+  pupil.start_day(0)
+  expect (pupil.memory[1].level - 0.8 * (0.4 + 0.6 * 0.8)).abs() < 1e-12
 }
 
 test "exam recall is the mean over the topics, on the day of the exam" {
