@@ -28,3 +28,8 @@ test "the topic that has been due the longest goes first, and a tie goes to the 
   expect boxes.choose([0, 1], 9) == 1
   expect boxes.choose([], 9) is none
 }
+
+test "a topic that hasn't been answered has been due since its lesson" {
+  boxes = Boxes(course_of("A,,5,2026-12-01\nB,,5,\nC,,5,2027-01-09\n"))
+  expect boxes.choose([2, 1, 0], 5) == 0 and boxes.choose([2, 1], 5) == 1
+}

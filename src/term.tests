@@ -1,12 +1,16 @@
 // These tests audit the log of whole terms, under generated conditions.
+import ./adaptive { Estimate }
+import ./boxes { Boxes }
+import ./course { TopicId }
 import ./pupil { Percent }
-import ./samples { course_of }
+import ./samples { course_of, usual_setup }
 
 type Small = Int where 1 <= it <= 9
 
 data Conditions {
   kind: Kind,
   allowance: u8,
+  wrong_choices: Small,
   access: Percent,
   late: Percent,
   overlooked: Percent,
@@ -23,7 +27,7 @@ fn Conditions.setup(self) -> Setup {
     course: course_of(topics),
     service: Service {
       allowance: @allowance,
-      choices: 4,
+      choices: 1 + @wrong_choices,
       remind_after: @remind_after,
       move_on_after: @move_on_after,
     },
@@ -64,6 +68,56 @@ test "a tutor given the same replies, and no pupil, sends the same texts" (condi
   }
 
   expect tutor.outbox.sent == term.tutor.outbox.sent
+}
+
+// This drives the three rules itself, so it doesn't rely on Schedule or Tutor to wire them up.
+test "each question is what its schedule's rule picks, given the marks so far" (
+  conditions: Conditions,
+) {
+  kind = each(Kind.all)
+  setup = conditions.setup()
+  course = setup.course
+  var boxes = Boxes(course), estimate = Estimate(setup.service.choices)
+  var asked = List<(TopicId, Day)>()
+  for (day, event) in run(setup, kind, 1).events {
+    estimate.start_day(course, day)
+    if event is :arrived(_, some(mark)) {
+      boxes.observe(mark.question.topic, mark.is_right, day)
+      estimate.observe(course, mark.question.topic, mark.is_right, day)
+    }
+
+    :sent(:question(question)) = event else continue
+    candidates = List<TopicId>
+      .filled_by(course.topics.size, topic => topic)
+      .filter(topic => course.topics[topic].lesson_day <= day and not asked.has((topic, day)))
+      .sorted_by(topic => asked.find_last_where(earlier => earlier.0 == topic) else -1)
+    expect question.topic == match kind {
+      :fixed => candidates.first()
+      :boxes => boxes.choose(candidates, day)
+      :adaptive => estimate.choose(course, candidates, day)
+    }
+
+    asked.push((question.topic, day))
+  }
+}
+
+test "questions and guesses use all of the service's choices, and no others" {
+  choices = each(2, 6)
+  usual = usual_setup(course_of("A,,0.01,\nB,,0.01,\nC,,0.01,\n", days: 100), 1000)
+  setup = Setup {
+    ..usual,
+    service: Service { ..usual.service, choices },
+    population: Population { ..usual.population, least_access: 90 },
+  }
+
+  var right = Set<Int>(), guessed = Set<Int>()
+  for (_, event) in run(setup, :fixed, 1).events {
+    if event is :sent(:question(question)) { right.add(question.right_choice) }
+    if event is :answered(answer) and answer.is_guess { guessed.add(answer.reply.choice) }
+  }
+
+  all = Set.of(List.filled_by(choices, choice => Int(choice)))
+  expect right == all and guessed == all
 }
 
 test "each reply arrives once, on the day that it's due" (conditions: Conditions) {

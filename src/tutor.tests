@@ -94,3 +94,19 @@ test "a late reply moves its own topic, from the day that it arrives" {
   expect [9, 10].map(day => tutor.schedule.choose(course, [0, 1], day)) == [none, 1]
   expect [11, 12].map(day => tutor.schedule.choose(course, [0], day)) == [none, 0]
 }
+
+test "the schedule hears of a reply even when there's no text left for its feedback" {
+  course = course_of("A,,5,\n", days: 3)
+  var tutor = Tutor(course, Service { ..ample, allowance: 3, move_on_after: 1 }, :boxes)
+  for day in 0..3 {
+    tutor.start_day(day)
+    tutor.prompt()
+  }
+
+  // The wrong answer would rest the topic until day 3, and the right one rests it until day 5.
+  [first, second] = tutor.markbook.entries.map(entry => entry.question) else panic("two were asked")
+  _ = tutor.receive(Reply { number: first.number, choice: first.right_choice + 1 })
+  expect tutor.outbox.room() == 0
+  _ = tutor.receive(Reply { number: second.number, choice: second.right_choice })
+  expect [4, 5].map(day => tutor.schedule.choose(course, [0], day)) == [none, 0]
+}
