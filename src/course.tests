@@ -27,7 +27,7 @@ test "the last day for a lesson is the day before the exam" {
 }
 
 test "a half-life has to be a number of days" {
-  half_life = each("0", "-1", "NaN", "inf", "1e300", "soon", "")
+  half_life = each("0", "0.009", "100001", "-1", "NaN", "inf", "1e300", "soon", "")
   expect course_of("A,,{half_life},\n") fails csv.RecordError { column: "half_life_days", .. }
 }
 

@@ -1,6 +1,6 @@
 // These tests run the real main on a simulated machine.
 import server/scenarios { CommandResult, run_command, write_file }
-import ./samples { course_of, header }
+import ./samples { course_of, header, usual_setup }
 
 const maths: [u8] = embed "../examples/maths.csv"
 const usual = "--start 2027-01-04 --exam 2027-03-26 --allowance 120"
@@ -62,6 +62,20 @@ test "the diary shows the same pupil as the report, under each schedule" with sc
   })
 }
 
+test "the diary is of the pupil with that number, whatever --pupils is" with scenarios {
+  setup = usual_setup(course_of("A,,9,\nB,A,4,\n"), 25)
+  endings = Kind.all.map(kind => {
+    "Expected exam recall is {report.percent(term.run(setup, kind, 7).exam_recall())}."
+  })
+
+  with_tool(() => {
+    write_file("t.csv", header + "A,,9,\nB,A,4,\n")
+    command = "t.csv --start 2027-01-04 --exam 2027-02-03 --allowance 25 --pupils 2 --diary 7"
+    diaries = run_command(command).stdout
+    expect endings.all(ending => diaries.contains(ending))
+  })
+}
+
 fn expect_sheet_refused(sheet: Str, message: Str) {
   write_file("t.csv", sheet)
   expect run_command("t.csv {usual}")
@@ -70,6 +84,22 @@ fn expect_sheet_refused(sheet: Str, message: Str) {
 
 test "a mistake in the sheet is named, and exits with 1" with scenarios {
   with_tool(() => {
+    expect_sheet_refused(header, "there are no topics")
+    expect_sheet_refused(header + ",,5,\n", "a topic has no name")
+    expect_sheet_refused(header + "A,,5,\na,,5,\n", `"a" is listed twice`)
+    expect_sheet_refused(header + "A,,5,2027-03-26\n", `"A" isn't taught before the exam`)
+    expect_sheet_refused(
+      header + "A,B,5,\nB,,5,2027-01-05\n",
+      `"A" needs "B", which is taught later`,
+    )
+    expect_sheet_refused(header + "\"A,,5,\n", "a quote isn't closed, on line 2")
+
+    // If this column were just left out, every topic could be asked from the first day.
+    expect_sheet_refused(
+      "topic,prerequisites,half_life_days,taught on\nA,,5,2027-03-01\n",
+      "taught_on: there's no column with this name (no field matches 'taught on'), on line 1",
+    )
+
     expect_sheet_refused(header + "A,Z,5,\n", `"A" needs "Z", which isn't a topic`)
     expect_sheet_refused(
       header + "A,B,5,\nB,A,5,\n",

@@ -50,5 +50,10 @@ if grep -qE 'NaN|Infinity' out; then echo "a figure isn't a number: $(cat out)";
 expect_exit 2 "$PROGRAM" missing.csv $usual
 expect_text err 'no such file or folder'
 
+if [ -w /dev/full ]; then
+  expect_exit 3 sh -c '"$@" > /dev/full' sh "$PROGRAM" topics.csv $usual
+  expect_text err 'the output is incomplete'
+fi
+
 expect_exit 0 "$PROGRAM" --help
 expect_text out usage
