@@ -12,6 +12,12 @@ pub type Message =
   | reminder(Question)  // It repeats the question.
   | feedback(Question)  // It explains the answer, whether the reply was right or wrong.
 
+pub spec fn Message.about(self) -> Question {
+  match self {
+    :question(question) | :reminder(question) | :feedback(question) => question
+  }
+}
+
 pub type Outbox { pub readonly allowance: Allowance, pub readonly sent: List<Message> = [] }
   // The allowance is never exceeded.
   claim @sent.size <= @allowance

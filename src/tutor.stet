@@ -30,6 +30,22 @@ pub type Tutor {
 }
   claim @outbox.allowance == @service.allowance
 
+  // No text of any kind is about a topic that hasn't been taught.
+  claim every message in @outbox.sent { is_taught(@course, message.about().topic, @today) }
+  claim every entry in @markbook.entries { is_taught(@course, entry.question.topic, @today) }
+  claim if @newest is some(newest) { is_taught(@course, newest.question.topic, @today) }
+
+  // A text that has been sent counts against the allowance for good.
+  claim every method { @outbox.sent.starts_with(old @outbox.sent) }
+
+  // A reply only comes in through `receive`, and the date only moves in `start_day`.
+  claim every method except [receive] { @markbook.replies == old @markbook.replies }
+  claim every method except [start_day] { @today == old @today }
+
+spec fn is_taught(course: Course, topic: TopicId, day: Day) -> Bool {
+  topic < course.topics.size and course.topics[topic].lesson_day <= day
+}
+
 pub fn Tutor.new(course: read Course, service: Service, kind: Kind) -> Tutor {
   Tutor {
     outbox: Outbox(service.allowance),
@@ -44,6 +60,7 @@ pub fn Tutor.new(course: read Course, service: Service, kind: Kind) -> Tutor {
 
 pub fn Tutor.start_day(edit self, day: Day) {
   require @today <= day < @course.days
+  claim @today == day
 
   @today = day
   @schedule.start_day(@course, day)
@@ -51,8 +68,14 @@ pub fn Tutor.start_day(edit self, day: Day) {
 
 // Marks a reply that has just arrived, and sends its feedback.
 pub fn Tutor.receive(edit self, reply: Reply) -> Mark? {
+  // The reply is recorded once, and the first that names an open question is matched to it.
+  claim @markbook.replies == old @markbook.replies + [reply]
+  claim if reply.number is some(number) and (old @markbook).is_open(number) {
+    result is some(mark) and mark.question.number == number
+  }
+
   // A matched reply gets one feedback unless the allowance is spent, and any other gets nothing.
-  claim if result is some(mark) and (old @outbox).room() >= 1 {
+  claim if result is some(mark) and (old @outbox).sent.size < @service.allowance {
     @outbox.sent == old @outbox.sent + [:feedback(mark.question)]
   } else {
     @outbox.sent == old @outbox.sent
@@ -90,8 +113,8 @@ fn Tutor.awaited(self) -> Newest? {
 
 fn Tutor.next_topic(self) -> TopicId? {
   candidates = @turns.filter_map(turn => {
-    is_taught = @course.topics[turn.topic].lesson_day <= @today
-    if is_taught and turn.asked_on != @today { turn.topic } else { none }
+    has_had_lesson = @course.topics[turn.topic].lesson_day <= @today
+    if has_had_lesson and turn.asked_on != @today { turn.topic } else { none }
   })
 
   @schedule.choose(@course, candidates, @today)
@@ -101,7 +124,7 @@ fn Tutor.ask(edit self, topic: TopicId) {
   proved require @outbox.room() >= 1
 
   // Nobody is asked about a topic before its lesson.
-  proved require topic < @course.topics.size and @course.topics[topic].lesson_day <= @today
+  proved require is_taught(@course, topic, @today)
 
   question = @markbook.add_question(topic, @choice_order.below(@service.choices))
   @outbox.send(:question(question))
