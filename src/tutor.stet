@@ -39,7 +39,9 @@ pub type Tutor {
   claim every method { @outbox.sent.starts_with(old @outbox.sent) }
 
   // A reply only comes in through `receive`, and the date only moves in `start_day`.
-  claim every method except [receive] { @markbook.replies == old @markbook.replies }
+  claim every method except [receive] {
+    @markbook.replies == old @markbook.replies and Schedule.observe never called
+  }
   claim every method except [start_day] { @today == old @today }
 
 spec fn is_taught(course: Course, topic: TopicId, day: Day) -> Bool {
@@ -72,6 +74,15 @@ pub fn Tutor.receive(edit self, reply: Reply) -> Mark? {
   claim @markbook.replies == old @markbook.replies + [reply]
   claim if reply.number is some(number) and (old @markbook).is_open(number) {
     result is some(mark) and mark.question.number == number
+  }
+
+  // The schedule is told of that one match, as it was marked and dated today, and of nothing else.
+  claim Schedule.observe.calls.size == if result is none { 0 } else { 1 }
+  claim before Schedule.observe(_, _, mark, day) {
+    day == old @today
+      and any Markbook.receive(_, received) returned some(marked) {
+        received == reply and marked == mark
+      }
   }
 
   // A matched reply gets one feedback unless the allowance is spent, and any other gets nothing.
