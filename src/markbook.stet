@@ -1,9 +1,12 @@
 // The questions put to one pupil and the replies that have arrived, and which answers which.
-import ./course { TopicId }
+import ./course { Day, TopicId }
 import ./outbox { Question }
 
 // What a pupil texts back, as in "17 B". Sometimes the question's number is left out.
 pub data Reply { number: Int?, choice: Int }
+
+// A reply on its way from the pupil to the service.
+pub data SentReply { reply: Reply, sent_on: Day, arrives_on: Day }
 
 // What a matched reply shows. A lucky guess looks the same as knowing.
 pub data Mark { question: Question, is_right: Bool }

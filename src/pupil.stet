@@ -2,7 +2,7 @@
 import random
 import ./course { Course, Day, TopicId }
 import ./forgetting { Curve }
-import ./markbook { Reply }
+import ./markbook { Reply, SentReply }
 import ./outbox { Outbox, Question }
 
 pub type Percent = Int where 0 <= it <= 100
@@ -33,20 +33,27 @@ const longest_delay = 5
 const chance_of_no_number = 0.1
 
 // A reply as it leaves the pupil. Only `reply` reaches the service, after `delay` days.
-pub data Answer { reply: Reply, delay: Int, question: Question, is_guess: Bool }
+pub data Answer { reply: Reply, delay: Size, question: Question, is_guess: Bool }
+
+pub fn Answer.sent(self, day: Day) -> SentReply {
+  SentReply { reply: @reply, sent_on: day, arrives_on: day + @delay }
+}
 
 pub type Pupil {
   pub readonly has_phone: List<Bool>,  // There's one for each evening of the term.
+  pub readonly replies: ProofOnly<List<SentReply>> = proof_only([]),
+  pub readonly today: Day = 0,
   course: read Course,
   population: Population,
   aptitude: F64,
   memory: List<Curve>,
   luck: random.Rng,
-  today: Day = 0,
   lessons_had: Size = 0,
   texts_read: Size = 0,
   answered_tonight: List<Size> = [],
 }
+  // Replies are only sent on evenings with the phone.
+  claim every sent in @replies { @has_phone.get(sent.sent_on) == true }
 
 // The same seed and number always give the same pupil, however many others there are.
 pub fn Pupil.invent(course: read Course, population: Population, seed: Int, number: Int) -> Pupil {
@@ -78,6 +85,7 @@ fn phone_evenings(edit luck: random.Rng, access: F64, days: Int) -> List<Bool> {
 // Moves on to this day, and attends every lesson up to it.
 pub fn Pupil.start_day(edit self, day: Day) {
   require @today <= day < @course.days
+  claim @today == day and @replies == old @replies
 
   @today = day
   @answered_tonight.clear()
@@ -97,6 +105,10 @@ fn Pupil.learning_share(self, topic: TopicId, day: Day) -> F64 {
 pub fn Pupil.next_answer(edit self, outbox: Outbox, choices: Int) -> Answer? {
   // Without the phone, nothing is read, learned or answered.
   claim if not (old @has_phone)[old @today] { result is none and identical(self, old self) }
+
+  // `replies` records each answer, with the days that it leaves and arrives.
+  claim @today == old @today
+  claim @replies == old @replies + if result is some(answer) { [answer.sent(@today)] } else { [] }
 
   if not @has_phone[@today] { return none }
 
@@ -122,6 +134,8 @@ fn Pupil.study(edit self, topic: TopicId) {
 
 // A guess does nothing for the memory, even if it's lucky.
 fn Pupil.answer(edit self, question: Question, choices: Int) -> Answer {
+  proved require @has_phone.get(@today) == true
+
   @answered_tonight.push(question.number)
   is_guess = not @luck.chance(@memory[question.topic].recall(@today))
   if not is_guess {
@@ -131,7 +145,9 @@ fn Pupil.answer(edit self, question: Question, choices: Int) -> Answer {
   choice = if is_guess { @luck.below(choices) } else { question.right_choice }
   number: Int? = if @luck.chance(chance_of_no_number) { none } else { question.number }
   delay = if @luck.chance(share(@population.late)) { @luck.between(1, longest_delay) } else { 0 }
-  Answer { reply: Reply { number, choice }, delay, question, is_guess }
+  answer = Answer { reply: Reply { number, choice }, delay, question, is_guess }
+  @replies = proof_only(@replies + [answer.sent(@today)])
+  answer
 }
 
 // The share of the topics that the pupil can be expected to recall in the exam, with no guessing.

@@ -1,9 +1,10 @@
 // Steps one pupil through a term. This is the only place where the pupil and the tutor meet: texts
 // go one way through the outbox, and replies go the other once they've arrived.
 import ./course { Course, Day }
-import ./markbook { Mark, Reply }
+import ./markbook { Mark, Reply, SentReply }
 import ./outbox { Message }
 import ./pupil { Answer, Population, Pupil }
+import ./replay { tutor_alone }
 import ./schedule { Kind }
 import ./tutor { Service, Tutor }
 
@@ -11,13 +12,12 @@ pub data Setup { course: Course, service: Service, population: Population, seed:
 
 pub type Event = sent(Message) | has_phone | answered(Answer) | arrived(Reply, Mark?)
 
-type LateReply { reply: Reply, arrives_on: Day }
-
 pub type Term {
   pub readonly tutor: Tutor,
   pub readonly events: List<(Day, Event)> = [],
   pupil: Pupil,
-  in_transit: List<LateReply> = [],
+  in_transit: List<SentReply> = [],
+  new_tutor: ProofOnly<Tutor>,  // It's kept as it was before the first day.
 }
 
 // Runs the term of the pupil with this number, up to the exam.
@@ -25,36 +25,80 @@ pub fn run(setup: read Setup, kind: Kind, number: Int) -> Term {
   // The pupil is never sent more than the allowance that the staff set.
   claim result.tutor.outbox.sent.size <= setup.service.allowance
 
+  // The tutor ends up exactly like one that had no pupil, and was only handed the pupil's replies,
+  // each once and on the day that it arrived. So nothing else about the pupil can have swayed it.
+  spec new_tutor = Tutor(setup.course, setup.service, kind)
+  claim identical(tutor_alone(new_tutor, result.pupil.replies, setup.course.days), result.tutor)
+
   var term = Term {
     pupil: Pupil.invent(setup.course, setup.population, setup.seed, number),
     tutor: Tutor(setup.course, setup.service, kind),
+    new_tutor: proof_only(new_tutor),
   }
 
-  for day in 0..setup.course.days { term.run_day(day, setup.service.choices) }
+  for day in 0..setup.course.days {
+    invariant term.is_in_step(day)
+
+    term.run_morning(day)
+    term.run_evening(day, setup.service.choices)
+  }
+
   term
 }
 
-fn Term.run_day(edit self, day: Day, choices: Int) {
+// The tutor has heard just the replies that arrived in this many days, and the rest are in transit.
+spec fn Term.is_in_step(self, days: Day) -> Bool {
+  (every sent in @pupil.replies { sent.sent_on < days })
+    and @in_transit == @pupil.replies.filter(sent => sent.arrives_on >= days)
+    and identical(tutor_alone(@new_tutor, @pupil.replies, days), @tutor)
+}
+
+fn Term.run_morning(edit self, day: Day) {
+  proved require 0 <= day < Int.max_value() and @is_in_step(day)
+  claim @is_in_step(day + 1) and @pupil.today == day
+
+  proof replay.transit_splits(@pupil.replies, day)
   @pupil.start_day(day)
   @tutor.start_day(day)
-  for reply in take_arrivals(edit @in_transit, day) { @deliver(day, reply) }
-  @prompt(day)
+  spec at_dawn = @tutor
+  arrivals = take_arrivals(edit @in_transit, day)
+  for at, late in arrivals {
+    invariant identical(replay.after_replies(at_dawn, arrivals[..at]), @tutor)
 
-  // In the evening, each reply that gets through brings its feedback and the next question.
+    @deliver(day, late.reply)
+  }
+
+  @prompt(day)
+  prove arrivals == replay.late_on(day, @pupil.replies)
+  prove identical(replay.after_morning(old @tutor, day, arrivals), @tutor)
+  prove replay.at_once_on(day, @pupil.replies) == []
+}
+
+// Each reply that gets through brings its feedback and the next question.
+fn Term.run_evening(edit self, day: Day, choices: Int) {
+  proved require 0 <= day < Int.max_value() and @is_in_step(day + 1) and @pupil.today == day
+  claim @is_in_step(day + 1)
+
   if @pupil.has_phone[day] { @events.push((day, :has_phone)) }
-  while @pupil.next_answer(@tutor.outbox, choices) is some(answer) {
+  loop {
+    invariant @is_in_step(day + 1) and @pupil.today == day
+
+    spec earlier = @pupil.replies
+    answer = @pupil.next_answer(@tutor.outbox, choices) else return
     @events.push((day, :answered(answer)))
     if answer.delay > 0 {
-      @in_transit.push(LateReply { reply: answer.reply, arrives_on: day + answer.delay })
+      proof replay.unheard_until_it_arrives(@new_tutor, earlier, answer.sent(day), day + 1)
+      @in_transit.push(answer.sent(day))
     } else {
+      proof replay.heard_at_once(@new_tutor, earlier, answer.sent(day), day)
       @deliver(day, answer.reply)
       @prompt(day)
     }
   }
 }
 
-fn take_arrivals(edit in_transit: List<LateReply>, day: Day) -> List<Reply> {
-  arrived = in_transit.filter(late => late.arrives_on <= day).map(late => late.reply)
+fn take_arrivals(edit in_transit: List<SentReply>, day: Day) -> List<SentReply> {
+  arrived = in_transit.filter(late => late.arrives_on <= day)
   in_transit.retain(late => late.arrives_on > day)
   arrived
 }
