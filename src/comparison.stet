@@ -70,6 +70,26 @@ fn lowest_quarter(sizes: [Int]) -> Size {
 }
 
 fn one_pupil(setup: Setup, silent: Setup, number: Int) -> Group {
+  proved require identical(silent, Setup {
+    ..setup,
+    service: Service { ..setup.service, allowance: 0 },
+  })
+
+  // Every schedule, and sending nothing, is tried on the same pupil with the same phone evenings.
+  claim every term.run(_, _, _) returned tried { tried.is_of(setup, number) }
+
+  // Each schedule is credited with the recall from its own term.
+  claim result.outcomes.size == Kind.all.size
+  claim every kind: Kind {
+    result.outcomes[Int(kind)].kind == kind
+      and identical(
+        result.outcomes[Int(kind)].recall.mean,
+        term.run(setup, kind, number).exam_recall(),
+      )
+  }
+
+  claim identical(result.recall_without_texts.mean, term.run(silent, :fixed, number).exam_recall())
+
   left_alone = term.run(silent, :fixed, number)
   evenings = left_alone.phone_evenings()
   terms = Kind.all.map(kind => term.run(setup, kind, number))

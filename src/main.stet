@@ -14,6 +14,10 @@ import ./schedule { Kind }
 import ./term { Setup }
 import ./tutor { Choices, Service, Wait }
 
+// The same command always prints the same report, since all the luck comes from --seed.
+claim never uses Random
+claim never uses Clock
+
 // Simulates a term of practice questions by text message, and compares review schedules.
 data Options {
   topics: cli.File,  // a CSV file with the columns topic, prerequisites, half_life_days, taught_on

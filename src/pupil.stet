@@ -47,6 +47,7 @@ pub type Pupil {
   population: Population,
   aptitude: F64,
   memory: List<Curve>,
+  first_memory: ProofOnly<List<Curve>>,  // It holds this pupil's own half-lives, before practice.
   luck: random.Rng,
   lessons_had: Size = 0,
   texts_read: Size = 0,
@@ -55,15 +56,29 @@ pub type Pupil {
   // Replies are only sent on evenings with the phone.
   claim every sent in @replies { @has_phone.get(sent.sent_on) == true }
 
+  // Whatever is sent, it's still the same pupil, with the phone on the same evenings.
+  claim every method { @is_same_as(old self) }
+
+// Whether these were invented alike, whatever each has learned since.
+pub spec fn Pupil.is_same_as(self, other: Pupil) -> Bool {
+  @has_phone == other.has_phone
+    and @population == other.population
+    and identical(@course, other.course)
+    and identical(@aptitude, other.aptitude)
+    and identical(@first_memory, other.first_memory)
+}
+
 // The same seed and number always give the same pupil, however many others there are.
 pub fn Pupil.invent(course: read Course, population: Population, seed: Int, number: Int) -> Pupil {
+  claim identical(result.first_memory, result.memory)
+
   var luck = random.stream(seed, number)
   aptitude = uniform(edit luck, least_aptitude, most_aptitude)
   speed = share(population.forgetting) * speed_factor(edit luck)
   memory = course.topics.map(topic => Curve.untaught(topic, speed * speed_factor(edit luck)))
   access = uniform(edit luck, share(population.least_access), share(population.most_access))
   has_phone = phone_evenings(edit luck, access, course.days)
-  Pupil { has_phone, course, population, aptitude, memory, luck }
+  Pupil { has_phone, course, population, aptitude, memory, first_memory: proof_only(memory), luck }
 }
 
 fn share(percent: Int) -> F64 { F64(percent) / 100.0 }

@@ -30,6 +30,9 @@ pub fn run(setup: read Setup, kind: Kind, number: Int) -> Term {
   spec new_tutor = Tutor(setup.course, setup.service, kind)
   claim identical(tutor_alone(new_tutor, result.pupil.replies, setup.course.days), result.tutor)
 
+  // Who the pupil is doesn't depend on the schedule or on the service.
+  claim result.is_of(setup, number)
+
   var term = Term {
     pupil: Pupil.invent(setup.course, setup.population, setup.seed, number),
     tutor: Tutor(setup.course, setup.service, kind),
@@ -37,13 +40,18 @@ pub fn run(setup: read Setup, kind: Kind, number: Int) -> Term {
   }
 
   for day in 0..setup.course.days {
-    invariant term.is_in_step(day)
+    invariant term.is_in_step(day) and term.is_of(setup, number)
 
     term.run_morning(day)
     term.run_evening(day, setup.service.choices)
   }
 
   term
+}
+
+// Whether this is the term of the pupil that the setup's seed gives this number.
+pub spec fn Term.is_of(self, setup: Setup, number: Int) -> Bool {
+  @pupil.is_same_as(Pupil.invent(setup.course, setup.population, setup.seed, number))
 }
 
 // The tutor has heard just the replies that arrived in this many days, and the rest are in transit.
@@ -55,7 +63,7 @@ spec fn Term.is_in_step(self, days: Day) -> Bool {
 
 fn Term.run_morning(edit self, day: Day) {
   proved require 0 <= day < Int.max_value() and @is_in_step(day)
-  claim @is_in_step(day + 1) and @pupil.today == day
+  claim @is_in_step(day + 1) and @pupil.today == day and @pupil.is_same_as(old @pupil)
 
   proof replay.transit_splits(@pupil.replies, day)
   @pupil.start_day(day)
@@ -77,7 +85,7 @@ fn Term.run_morning(edit self, day: Day) {
 // Each reply that gets through brings its feedback and the next question.
 fn Term.run_evening(edit self, day: Day, choices: Int) {
   proved require 0 <= day < Int.max_value() and @is_in_step(day + 1) and @pupil.today == day
-  claim @is_in_step(day + 1)
+  claim @is_in_step(day + 1) and @pupil.is_same_as(old @pupil)
 
   if @pupil.has_phone[day] { @events.push((day, :has_phone)) }
   loop {
