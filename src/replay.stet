@@ -71,7 +71,6 @@ pub proof fn unheard_until_it_arrives(
   if days > 0 {
     unheard_until_it_arrives(first, replies, sent, days - 1)
     prove late_on(days - 1, replies + [sent]) == late_on(days - 1, replies)
-    prove at_once_on(days - 1, replies + [sent]) == at_once_on(days - 1, replies)
   }
 }
 
@@ -83,6 +82,8 @@ pub proof fn heard_at_once(first: Tutor, replies: [SentReply], sent: SentReply, 
   }
 
   unheard_until_it_arrives(first, replies, sent, day)
+
+  // The earlier days and this morning are as they were, and the evening has one more reply.
   prove late_on(day, replies + [sent]) == late_on(day, replies)
   prove at_once_on(day, replies + [sent]) == at_once_on(day, replies) + [sent]
 }
