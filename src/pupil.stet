@@ -35,10 +35,6 @@ const chance_of_no_number = 0.1
 // A reply as it leaves the pupil. Only `reply` reaches the service, after `delay` days.
 pub data Answer { reply: Reply, delay: Size, question: Question, is_guess: Bool }
 
-pub fn Answer.sent(self, day: Day) -> SentReply {
-  SentReply { reply: @reply, sent_on: day, arrives_on: day + @delay }
-}
-
 pub type Pupil {
   pub readonly has_phone: List<Bool>,  // There's one for each evening of the term.
   pub readonly replies: ProofOnly<List<SentReply>> = proof_only([]),
@@ -123,7 +119,13 @@ pub fn Pupil.next_answer(edit self, outbox: Outbox, choices: Int) -> Answer? {
 
   // `replies` records each answer, with the days that it leaves and arrives.
   claim @today == old @today
-  claim @replies == old @replies + if result is some(answer) { [answer.sent(@today)] } else { [] }
+  claim if result is some(answer) {
+    @replies
+      == old @replies
+        + [SentReply { reply: answer.reply, sent_on: @today, arrives_on: @today + answer.delay }]
+  } else {
+    @replies == old @replies
+  }
 
   if not @has_phone[@today] { return none }
 
@@ -160,9 +162,10 @@ fn Pupil.answer(edit self, question: Question, choices: Int) -> Answer {
   choice = if is_guess { @luck.below(choices) } else { question.right_choice }
   number: Int? = if @luck.chance(chance_of_no_number) { none } else { question.number }
   delay = if @luck.chance(share(@population.late)) { @luck.between(1, longest_delay) } else { 0 }
-  answer = Answer { reply: Reply { number, choice }, delay, question, is_guess }
-  @replies = proof_only(@replies + [answer.sent(@today)])
-  answer
+  reply = Reply { number, choice }
+  @replies =
+    proof_only(@replies + [SentReply { reply, sent_on: @today, arrives_on: @today + delay }])
+  Answer { reply, delay, question, is_guess }
 }
 
 // The share of the topics that the pupil can be expected to recall in the exam, with no guessing.

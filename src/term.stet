@@ -94,11 +94,12 @@ fn Term.run_evening(edit self, day: Day, choices: Int) {
     spec earlier = @pupil.replies
     answer = @pupil.next_answer(@tutor.outbox, choices) else return
     @events.push((day, :answered(answer)))
+    sent = SentReply { reply: answer.reply, sent_on: day, arrives_on: day + answer.delay }
     if answer.delay > 0 {
-      proof replay.unheard_until_it_arrives(@new_tutor, earlier, answer.sent(day), day + 1)
-      @in_transit.push(answer.sent(day))
+      proof replay.unheard_until_it_arrives(@new_tutor, earlier, sent, day + 1)
+      @in_transit.push(sent)
     } else {
-      proof replay.heard_at_once(@new_tutor, earlier, answer.sent(day), day)
+      proof replay.heard_at_once(@new_tutor, earlier, sent, day)
       @deliver(day, answer.reply)
       @prompt(day)
     }
