@@ -75,17 +75,36 @@ formulas that these pupils follow, though not any pupil's numbers.
 
 ## What's proved and what's tested
 
-**Proved:**
+**Proved,** for every run that finishes:
 - No pupil is sent more texts than the allowance, counting feedback and reminders.
+- A schedule hears only of replies that have arrived, and learns nothing else about the pupil. The
+  service sends just the texts that it would send with no pupil at all, if it were handed each reply
+  once, on the day that it's due. The schedule is told of each match as it was marked, and dated
+  that day. What it makes of that is only tested.
+- Every schedule, and sending nothing, is tried on the same pupil: the same phone evenings, aptitude
+  and starting half-lives. The luck of each guess or delay can differ. Each schedule is credited with
+  its own term's recall for that pupil. Adding up the pupils is only tested.
 - Each reply is matched to at most one question, and never to one other than it names. The first
   reply that names an open question is matched to it, however late, and later ones change no mark.
 - A matched reply gets one feedback text, unless the allowance is spent.
-- No question is sent before its topic's lesson. Reading the lessons' dates is only tested.
+- No question, reminder or feedback is sent before its topic's lesson. Reading the lessons' dates is
+  only tested.
 - On an evening without the phone, a pupil reads and answers nothing.
 
-**Checked by the compiler:** a pupil's memory is private, and the tutor and its schedules may not
-call the pupil's code.
+The proofs start from the topics and options once they've been read, and stop before anything is
+printed. They don't say that a question is ever asked or answered, which is only tested.
 
-**Only tested:** that replies reach the schedule on the day they arrive, and a tutor given those
-replies alone sends the same texts; that every schedule gets the same pupils; the memory model; each
-schedule's choices; who is in the least-access group; and the report's figures and margins.
+**Checked by the compiler:** a pupil's memory is private, and the tutor and its schedules may not
+call the pupil's code. Nothing reads the clock or the machine's random numbers.
+
+**Only tested:**
+- Reading the topics and the options, and the exit codes.
+- The memory model, and how pupils are invented, guess, overlook texts and reply late.
+- When questions and reminders go, and which topic each schedule picks. The adaptive one is compared
+  with a plain model.
+- Who is in the least-access group, and that its section shows those pupils' own figures.
+- The report's figures, margins and verdicts, the diary, and that a command repeats its report.
+- That the example above prints what it shows.
+
+**Checked as it runs:** most indexes and arithmetic. A slip there stops the program with exit code
+101, and no report is printed.
