@@ -48,6 +48,19 @@ test "a command repeats its report, and another seed changes it" with scenarios 
   })
 }
 
+test "turning the sheet upside down doesn't change the report" with scenarios {
+  // There are too few texts to reach every topic, so it matters which ones are asked first.
+  rows = List.filled_by(20, at => "T{at + 1},,{3 * (at + 1)},\n")
+  command = "t.csv --start 2027-01-04 --exam 2027-03-26 --allowance 30 --pupils 30"
+  with_tool(() => {
+    write_file("t.csv", header + rows.join(""))
+    upright = run_command(command)
+    write_file("t.csv", header + rows.reversed().join(""))
+    expect upright.exit_code == 0
+    expect run_command(command) == upright
+  })
+}
+
 test "the diary shows the same pupil as the report, under each schedule" with scenarios {
   with_tool(() => {
     lines = run_command("maths.csv {usual} --diary 1").stdout.lines().map(line => "{line}")
