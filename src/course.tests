@@ -1,3 +1,4 @@
+import random
 import ./samples { course_of }
 
 test "topics are put in teaching order, whatever order the sheet has" {
@@ -55,6 +56,35 @@ test "each topic keeps its prerequisites, and comes after them" (needs: [(FewTop
   }
 
   expect found == Set.of(needs.map(((a, b)) => "{a} {b}"))
+}
+
+type Needs = List<FewTopics> where it.size <= 3
+data Drawn { half_life: FewTopics, day: FewTopics, needs: Needs }
+
+// Writes the rows, and the names in each cell of prerequisites, in an order that `luck` chooses.
+fn jumbled_sheet(topics: [Drawn], edit luck: random.Rng) -> Text {
+  var rows = List<Text>()
+  for at, topic in topics {
+    var needs = topic.needs
+      .filter(needed => needed < at and topics[needed].day <= topic.day)
+      .map(needed => "T{needed}")
+    luck.shuffle(edit needs)
+    rows.push("T{at},{needs.join(";")},{topic.half_life + 1},2027-01-0{topic.day + 3}\n")
+  }
+
+  luck.shuffle(edit rows)
+  rows.join("")
+}
+
+// The simulation knows the sheet only as a Course, so the same course means the same report.
+test "the same topics make the same course, in whatever order they're written" (
+  topics: [Drawn; 6],
+  seed: Int,
+) {
+  var luck = random.new(seed)
+  one = jumbled_sheet(topics, edit luck)
+  other = jumbled_sheet(topics, edit luck)
+  expect course_of(one) == course_of(other)
 }
 
 test "a damaged sheet is read or refused, and never panics" (position: u8, byte: u8?) {
