@@ -42,4 +42,6 @@
 - A schedule is called best only if its lead over each other one, pupil by pupil, is beyond the 95%
   margin and at least 0.05 points. A group of fewer than 30 pupils gets no verdict.
 - Pupils are numbered from 1. `--diary` takes any number, whatever `--pupils` is.
+- Topics that are taught on the same day are taken by name, except that a prerequisite is brought
+  forward. The order of the sheet's rows makes no difference.
 - Topics' names are compared without regard to case. A half-life is 0.01 to 100,000 days.

@@ -52,7 +52,9 @@ Row is csv.Csv
 pub fn read(sheet: Str, start: time.Date, exam: time.Date) -> Course {
   require start < exam
 
+  // Names settle the order within a day, so that sorting the sheet can't change the report.
   rows = csv.decode<Row>(sheet, ',', csv.RecordOptions { trim_cells: true })
+    .sorted_by(row => (row.taught_on else start, unicode.name_key(row.topic)))
   if rows.is_empty() { fail Mistake.no_topics }
 
   row_of = index_by_name(rows)
@@ -90,7 +92,7 @@ fn find_prerequisites(row: Row, row_of: Map<Text, Size>) -> List<TopicId> {
     found.push_unique(at)
   }
 
-  found
+  found.sorted()
 }
 
 // Sorts by lesson day, with prerequisites first within a day, and renumbers the prerequisites.

@@ -7,9 +7,14 @@ test "topics are put in teaching order, whatever order the sheet has" {
     Topic { name: "Old", prerequisites: [], half_life: 20.0, lesson_day: -4 },
     Topic { name: "A", prerequisites: [], half_life: 10.0, lesson_day: 0 },
     Topic { name: "B", prerequisites: [1], half_life: 7.5, lesson_day: 0 },
-    Topic { name: "C", prerequisites: [2, 1], half_life: 5.0, lesson_day: 6 },
+    Topic { name: "C", prerequisites: [1, 2], half_life: 5.0, lesson_day: 6 },
   ]
   expect "{sheet.date(sheet.days)}" == "2027-02-03"
+}
+
+test "one day's topics go by name, except that a prerequisite is brought forward" {
+  sheet = course_of("E,,5,\nD,,5,\nC,D,5,\nb,,5,\nA,E,5,2027-01-05\n")
+  expect sheet.topics.map(topic => topic.name) == ["b", "D", "C", "E", "A"]
 }
 
 test "a sheet that makes no sense is refused" {
