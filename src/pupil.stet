@@ -52,6 +52,11 @@ pub type Pupil {
   // Replies are only sent on evenings with the phone.
   claim every sent in @replies { @has_phone.get(sent.sent_on) == true }
 
+  // No text changes a pupil who hasn't got the phone. `start_day` is never shown the texts.
+  claim every method except [start_day] {
+    if (old @has_phone).get(old @today) != true { identical(self, old self) }
+  }
+
   // Whatever is sent, it's still the same pupil, with the phone on the same evenings.
   claim every method { @is_same_as(old self) }
 
@@ -146,6 +151,8 @@ pub fn Pupil.next_answer(edit self, outbox: Outbox, choices: Int) -> Answer? {
 }
 
 fn Pupil.study(edit self, topic: TopicId) {
+  proved require @has_phone.get(@today) == true
+
   @memory[topic] = @memory[topic].after_feedback(@today, @learning_share(topic, @today))
 }
 
