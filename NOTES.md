@@ -1,6 +1,20 @@
 # Notes
 
 ## Open questions about the spec
+- **Should a schedule pass over a topic whose question is still unanswered?** They don't, so boxes
+  and adaptive often send a silent pupil the same topic again, while fixed moves on. This can decide
+  the verdict. On README.md's example with `--move-on-after 3 --remind-after 2 --pupils 50000`,
+  fixed leads adaptive by 7.3 points for the least-access pupils. In a trial that passed over such
+  topics, adaptive led fixed by 2.3.
+- **In what order should topics from the same day be asked?** It's by name. Fixed and boxes start in
+  that order, so with too few texts to reach every topic, renaming topics can change the verdict.
+  The alternative is an order that's drawn for each pupil, which the margin would then cover.
+- **Should a reply with no number be marked at all?** It is, by the rule below, so about 1 mark in
+  160 on README.md's example goes to the wrong question. Refusing all such replies would end that,
+  and cost every schedule about 5 points of recall there.
+- **Should feedback be set aside for every open question?** It's set aside for one, so a pupil who
+  answers a backlog can run out. On the example's topics with `--allowance 10 --most-access 25`,
+  1 matched reply in 20 gets none. The alternative leaves texts unspent on pupils who never reply.
 - **Is the allowance for the term, or for each week?** It's taken to be for the whole term, and to
   count the texts that the service sends. A pupil's own replies aren't counted.
 - **How do pupils learn and forget?** The spec gives no model, so the program's is invented, and
@@ -24,9 +38,11 @@
 - Every topic counts equally in the exam, and every pupil attends every lesson.
 - A topic is asked at most once a day. Between equals, the one that has waited longest goes first.
 - A question or a reminder goes only if today's share of the allowance covers it and one feedback.
-  Feedback may overdraw today's share. A very late reply gets none if the allowance is spent.
+  Feedback may overdraw today's share. A reply gets none if the allowance is spent.
+- No reminder goes unless `--remind-after` is less than `--move-on-after`.
 - A reply with no number is matched to the newest question, if that's open and the one before isn't.
-  Otherwise it's unmatched. So a late, unnumbered repeat can be marked against the wrong question.
+  Otherwise it's unmatched. So one that's a repeat, or a first reply to an older question, can be
+  marked against the wrong question. The real reply to that question is then unmatched.
 - An unmatched reply gets no text back, and the schedule doesn't hear of it.
 - A schedule dates a reply from its arrival.
 - A pupil answers at most 6 questions an evening, oldest first, and leaves the number off 1 in 10.

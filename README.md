@@ -70,8 +70,13 @@ evenly over the term, and what's unspent carries over. A schedule only chooses t
 | boxes | The topic that has been due longest, or nothing if none is due. A right answer moves a topic up through boxes that rest it for 1, 3, 7, 14 and 28 days, and a wrong one sends it back to the first. |
 | adaptive | The topic where a question should add most to recall in two weeks, or at the exam if that's sooner. It estimates that from the staff's half-lives and the replies, allowing for lucky guesses. |
 
-The model isn't fitted to real pupils. It also flatters the adaptive schedule, which knows the
-formulas that these pupils follow, though not any pupil's numbers.
+Three things to know before you trust a verdict:
+- The model isn't fitted to real pupils. It flatters the adaptive schedule, which knows the formulas
+  that these pupils follow, though not any pupil's numbers.
+- Boxes and adaptive don't allow for questions that are still unanswered, so they often send a
+  silent pupil the same topic again. That favors fixed, above all with a short `--move-on-after`.
+- Fixed and boxes start on each day's topics in order of name. That can decide the verdict if there
+  are too few texts to reach every topic.
 
 ## What's proved and what's tested
 
@@ -80,12 +85,13 @@ formulas that these pupils follow, though not any pupil's numbers.
 - A schedule hears only of replies that have arrived, and learns nothing else about the pupil. The
   service sends just the texts that it would send with no pupil at all, if it were handed each reply
   once, on the day that it's due. The schedule is told of each match as it was marked, and dated
-  that day. What it makes of that is only tested.
+  that day. What a pupil puts in a reply, and what the schedule makes of it, are only tested.
 - Every schedule, and sending nothing, is tried on the same pupil: the same phone evenings, aptitude
   and starting half-lives. The luck of each guess or delay can differ. Each schedule is credited with
   its own term's recall for that pupil. Adding up the pupils is only tested.
 - Each reply is matched to at most one question, and never to one other than it names. The first
-  reply that names an open question is matched to it, however late, and later ones change no mark.
+  reply that names an open question is matched to it, however late in the term, and later ones
+  change no mark. A reply with no number can be matched to the wrong question.
 - A matched reply gets one feedback text, unless the allowance is spent.
 - No question, reminder or feedback is sent before its topic's lesson. Reading the lessons' dates is
   only tested.
@@ -98,7 +104,7 @@ printed. They don't say that a question is ever asked or answered, which is only
 call the pupil's code. Nothing reads the clock or the machine's random numbers.
 
 **Only tested:**
-- Reading the topics and the options, and the exit codes.
+- Reading the topics and the options, that the rows' order makes no difference, and the exit codes.
 - The memory model, and how pupils are invented, guess, overlook texts and reply late.
 - When questions and reminders go, and which topic each schedule picks. The adaptive one is compared
   with a plain model.
