@@ -146,3 +146,42 @@ test "a missing file or a wrong option exits with 2" with scenarios {
     }
   })
 }
+
+// These pupils never have the phone, and have forgotten everything by the exam.
+const silent = "--least-access 0 --most-access 0 --forgetting 10000"
+
+// `diaries` has what's shown under each schedule's heading.
+fn expect_diaries(rows: Str, options: Str, pupil: Int, diaries: [Str; 3]) {
+  expected = Kind.all.map(kind => {
+    "Pupil {pupil} under the {kind.name} schedule\n{diaries[Int(kind)]}\n"
+  })
+
+  with_tool(() => {
+    write_file("t.csv", header + rows)
+    expect run_command("t.csv --start 2027-01-04 {options} --diary {pupil}")
+      == CommandResult { stdout: expected.join("\n") }
+  })
+}
+
+const three_old_topics = "Fractions,,10,2027-01-01\nRatio,,8,2027-01-02\nArea,,18,2027-01-03\n"
+
+test "a silent pupil gets each topic once, and then nothing until 14 days are up" with scenarios {
+  in_turn = """
+    2027-01-04  service  sends question 1 (Fractions)
+    2027-01-05  service  sends question 2 (Ratio)
+    2027-01-06  service  sends question 3 (Area)
+    2027-01-18  service  sends question 4 (Fractions)
+    2027-01-19  service  sends question 5 (Ratio)
+    Sent 5 of 100 texts. Expected exam recall is 0.0%.
+    """
+  adaptive = """
+    2027-01-04  service  sends question 1 (Area)
+    2027-01-05  service  sends question 2 (Fractions)
+    2027-01-06  service  sends question 3 (Ratio)
+    2027-01-18  service  sends question 4 (Area)
+    2027-01-19  service  sends question 5 (Fractions)
+    Sent 5 of 100 texts. Expected exam recall is 0.0%.
+    """
+  options = "--exam 2027-01-20 --allowance 100 --move-on-after 1 {silent}"
+  expect_diaries(three_old_topics, options, 1, [in_turn, in_turn, adaptive])
+}
