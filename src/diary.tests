@@ -13,7 +13,7 @@ test "a pupil with no phone is only sent texts" {
   ]
 }
 
-const question = Question { number: 7, topic: 0, right_choice: 1 }
+const question = Question { number: 7, topic: 0, right_choice: 1, asked_on: 0 }
 
 test "a lucky guess is told apart from a recall" {
   known = Answer { reply: Reply { number: 7, choice: 1 }, delay: 0, question, is_guess: false }

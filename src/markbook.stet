@@ -37,10 +37,10 @@ spec fn could_answer(reply: Reply, question: Question) -> Bool {
 
 pub fn Markbook.new() -> Markbook { Markbook {} }
 
-pub fn Markbook.add_question(edit self, topic: TopicId, right_choice: Int) -> Question {
+pub fn Markbook.add_question(edit self, topic: TopicId, right_choice: Int, day: Day) -> Question {
   claim @entries == old @entries + [Entry { question: result, reply: none }]
 
-  question = Question { number: @entries.size + 1, topic, right_choice }
+  question = Question { number: @entries.size + 1, topic, right_choice, asked_on: day }
   @entries.push(Entry { question, reply: none })
   question
 }

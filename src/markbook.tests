@@ -1,7 +1,7 @@
 // A markbook with this many open questions. The right choice is always 0.
 fn after_asking(count: Int) -> Markbook {
   var book = Markbook()
-  for topic in 0..count { _ = book.add_question(topic, 0) }
+  for topic in 0..count { _ = book.add_question(topic, 0, 0) }
   book
 }
 
@@ -37,6 +37,6 @@ test "a reply with no number is matched only when the question before is settled
 test "a reply that comes before any question isn't kept for the first one" {
   var book = after_asking(0)
   expect book.matched(none) is none
-  _ = book.add_question(0, 0)
+  _ = book.add_question(0, 0, 0)
   expect book.is_open(1)
 }

@@ -1,11 +1,11 @@
 // The texts sent to one pupil. A pupil reads from here and nowhere else, so no text of any kind can
 // get past the allowance.
-import ./course { TopicId }
+import ./course { Day, TopicId }
 
 pub type Allowance = Int where it >= 0
 
 // A multiple-choice question. The pupil is asked to quote its number in the reply.
-pub data Question { number: Size, topic: TopicId, right_choice: Int }
+pub data Question { number: Size, topic: TopicId, right_choice: Int, asked_on: Day }
 
 pub type Message =
   | question(Question)

@@ -1,4 +1,4 @@
-const question = Question { number: 1, topic: 0, right_choice: 0 }
+const question = Question { number: 1, topic: 0, right_choice: 0, asked_on: 0 }
 
 test "feedback and reminders use the allowance as questions do" {
   var outbox = Outbox(3)

@@ -11,7 +11,7 @@ const keen = Population {
 }
 
 fn question(number: Size, topic: TopicId = 0) -> Question {
-  Question { number, topic, right_choice: 2 }
+  Question { number, topic, right_choice: 2, asked_on: 0 }
 }
 
 fn outbox_of(messages: [Message]) -> Outbox {
@@ -52,7 +52,7 @@ test "a pupil who has forgotten guesses, and is lucky one time in four" {
 test "a guess falls evenly on however many choices there are" {
   choices = each(2, 5, 10)
   course = course_of("A,,0.01,\n")
-  outbox = outbox_of([:question(Question { number: 1, topic: 0, right_choice: 0 })])
+  outbox = outbox_of([:question(Question { ..question(1), right_choice: 0 })])
   var times_chosen = List.filled(choices, 0)
   var pupils = many_pupils(course, keen)
   for edit pupil in pupils {

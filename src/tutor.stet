@@ -14,8 +14,8 @@ pub data Service { allowance: Allowance, choices: Choices, remind_after: Wait, m
 // A question or a reminder is only worth sending if its feedback can be paid for too.
 const texts_per_exchange = 2
 
-type Turn { topic: TopicId, asked_on: Day? = none }
-type Newest { question: Question, asked_on: Day, is_reminded: Bool = false }
+type Turn { topic: TopicId, last_asked: Question? = none }
+type Newest { question: Question, is_reminded: Bool = false }
 
 pub type Tutor {
   pub readonly outbox: Outbox,
@@ -106,7 +106,7 @@ pub fn Tutor.prompt(edit self) {
   if @outbox.room_today(@today, @course.days) < texts_per_exchange { return }
 
   if @awaited() is some(awaited) {
-    if not awaited.is_reminded and @today - awaited.asked_on >= @service.remind_after {
+    if not awaited.is_reminded and @today - awaited.question.asked_on >= @service.remind_after {
       @outbox.send(:reminder(awaited.question))
       @newest = Newest { ..awaited, is_reminded: true }
     }
@@ -118,14 +118,14 @@ pub fn Tutor.prompt(edit self) {
 // The newest question, until it's answered or it's time to move on.
 fn Tutor.awaited(self) -> Newest? {
   newest = try @newest
-  is_recent = @today - newest.asked_on < @service.move_on_after
+  is_recent = @today - newest.question.asked_on < @service.move_on_after
   if is_recent and @markbook.is_open(newest.question.number) { newest } else { none }
 }
 
 fn Tutor.next_topic(self) -> TopicId? {
   candidates = @turns.filter_map(turn => {
     has_had_lesson = @course.topics[turn.topic].lesson_day <= @today
-    if has_had_lesson and turn.asked_on != @today { turn.topic } else { none }
+    if has_had_lesson and turn.last_asked?.asked_on != @today { turn.topic } else { none }
   })
 
   @schedule.choose(@course, candidates, @today)
@@ -137,9 +137,9 @@ fn Tutor.ask(edit self, topic: TopicId) {
   // Nobody is asked about a topic before its lesson.
   proved require is_taught(@course, topic, @today)
 
-  question = @markbook.add_question(topic, @choice_order.below(@service.choices))
+  question = @markbook.add_question(topic, @choice_order.below(@service.choices), @today)
   @outbox.send(:question(question))
-  @newest = Newest { question, asked_on: @today }
+  @newest = Newest { question }
   @turns.retain(turn => turn.topic != topic)
-  @turns.push(Turn { topic, asked_on: @today })
+  @turns.push(Turn { topic, last_asked: question })
 }
