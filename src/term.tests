@@ -71,17 +71,18 @@ test "a tutor given the same replies, and no pupil, sends the same texts" (condi
 }
 
 // This drives the three rules itself, so it doesn't rely on Schedule or Tutor to wire them up.
-test "each question is what its schedule's rule picks, given the marks so far" (
+test "each question is what its schedule's rule picks, of the topics that aren't held" (
   conditions: Conditions,
 ) {
   kind = each(Kind.all)
   setup = conditions.setup()
   course = setup.course
   var boxes = Boxes(course), estimate = Estimate(setup.service.choices)
-  var asked = List<(TopicId, Day)>()
+  var asked = List<(TopicId, Day)>(), unanswered = Map<Size, (TopicId, Day)>()
   for (day, event) in run(setup, kind, 1).events {
     estimate.start_day(course, day)
     if event is :arrived(_, some(mark)) {
+      _ = unanswered.swap_remove(mark.question.number)
       boxes.observe(mark.question.topic, mark.is_right, day)
       estimate.observe(course, mark.question.topic, mark.is_right, day)
     }
@@ -90,6 +91,7 @@ test "each question is what its schedule's rule picks, given the marks so far" (
     candidates = List<TopicId>
       .filled_by(course.topics.size, topic => topic)
       .filter(topic => course.topics[topic].lesson_day <= day and not asked.has((topic, day)))
+      .filter(topic => not unanswered.any((_, sent) => sent.0 == topic and day - sent.1 < 14))
       .sorted_by(topic => asked.find_last_where(earlier => earlier.0 == topic) else -1)
     expect question.topic == match kind {
       :fixed => candidates.first()
@@ -98,6 +100,7 @@ test "each question is what its schedule's rule picks, given the marks so far" (
     }
 
     asked.push((question.topic, day))
+    unanswered[question.number] = (question.topic, day)
   }
 }
 

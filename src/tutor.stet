@@ -2,7 +2,7 @@
 import random
 import ./course { Course, Day, TopicId }
 import ./markbook { Mark, Markbook, Reply }
-import ./outbox { Allowance, Outbox, Question }
+import ./outbox { Allowance, Message, Outbox, Question }
 import ./schedule { Kind, Schedule }
 
 pub type Choices = Int where it >= 2, "must be at least 2"
@@ -35,6 +35,25 @@ pub type Tutor {
   claim every entry in @markbook.entries { is_taught(@course, entry.question.topic, @today) }
   claim if @newest is some(newest) { is_taught(@course, newest.question.topic, @today) }
 
+  // Nobody is asked about a topic within 14 days of a question on it that's still unanswered.
+  claim every later in 0..@outbox.sent.size {
+    every earlier in 0..later {
+      if @outbox.sent[later] is :question(again) {
+        not holds_back(@outbox.sent[earlier], @markbook, again.topic, again.asked_on)
+      }
+    }
+  }
+
+  // That covers every question, since each is in the markbook and is dated the day that it's sent.
+  claim every message in @outbox.sent {
+    if message is :question(asked) { @markbook.entries.get(asked.number - 1)?.question == asked }
+  }
+  claim every method {
+    every at in (old @outbox).sent.size..@outbox.sent.size {
+      if @outbox.sent[at] is :question(asked) { asked.asked_on == @today }
+    }
+  }
+
   // A text that has been sent counts against the allowance for good.
   claim every method { @outbox.sent.starts_with(old @outbox.sent) }
 
@@ -46,6 +65,14 @@ pub type Tutor {
 
 spec fn is_taught(course: Course, topic: TopicId, day: Day) -> Bool {
   topic < course.topics.size and course.topics[topic].lesson_day <= day
+}
+
+// Whether this text is an unanswered question on the topic, sent less than 14 days before this day.
+spec fn holds_back(text: Message, markbook: Markbook, topic: TopicId, day: Day) -> Bool {
+  text is :question(asked)
+    and asked.topic == topic
+    and markbook.is_open(asked.number)
+    and day - asked.asked_on < 14
 }
 
 pub fn Tutor.new(course: read Course, service: Service, kind: Kind) -> Tutor {
@@ -134,8 +161,9 @@ fn Tutor.next_topic(self) -> TopicId? {
 fn Tutor.ask(edit self, topic: TopicId) {
   proved require @outbox.room() >= 1
 
-  // Nobody is asked about a topic before its lesson.
+  // Nobody is asked about a topic before its lesson, or while it's held back.
   proved require is_taught(@course, topic, @today)
+  proved require every text in @outbox.sent { not holds_back(text, @markbook, topic, @today) }
 
   question = @markbook.add_question(topic, @choice_order.below(@service.choices), @today)
   @outbox.send(:question(question))

@@ -110,3 +110,40 @@ test "the schedule hears of a reply even when there's no text left for its feedb
   _ = tutor.receive(Reply { number: second.number, choice: second.right_choice })
   expect [4, 5].map(day => tutor.schedule.choose(course, [0], day)) == [none, 0]
 }
+
+type Gap = Int where 1 <= it <= 15
+type Number = Int where 0 <= it <= 6
+type Step = wait(Gap) | reply(Number?, is_right: Bool)
+data Sent { topic: TopicId, day: Day, is_answered: Bool = false }
+
+// The topic that a fixed schedule with texts to spare should ask about now, if it waits for a day.
+fn topic_due(log: [Sent], topics: Size, today: Day) -> TopicId? {
+  if log.last() is some(newest) and newest.day == today and not newest.is_answered { return none }
+  List<TopicId>
+    .filled_by(topics, topic => topic)
+    .filter(topic => log.all(sent => {
+      sent.topic != topic or today - sent.day >= if sent.is_answered { 1 } else { 14 }
+    }))
+    .min_by(topic => log.find_last_where(sent => sent.topic == topic) else -1)
+}
+
+test "a topic is held until its question is matched or 14 days old, and no longer" (steps: [Step]) {
+  course = course_of("A,,5,\nB,A,5,\nC,B,5,\n", days: 100_000)
+  service = Service { ..ample, allowance: 1_000_000, move_on_after: 1 }
+  var tutor = Tutor(course, service, :fixed), log = List<Sent>()
+  for step in steps {
+    match step {
+      :wait(days) => tutor.start_day(tutor.today + days)
+      :reply(number, is_right) => {
+        right = tutor.markbook.entries.get((number else log.size) - 1)?.question.right_choice
+        reply = Reply { number, choice: if is_right { right else 0 } else { -1 } }
+        if tutor.receive(reply) is some(mark) { log[mark.question.number - 1].is_answered = true }
+      }
+    }
+
+    if topic_due(log, 3, tutor.today) is some(topic) { log.push(Sent { topic, day: tutor.today }) }
+    tutor.prompt()
+    expect tutor.outbox.sent.filter(text => text is :question(_)).map(text => label(text))
+      == log.map(sent => "Q{sent.topic}")
+  }
+}
