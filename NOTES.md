@@ -1,11 +1,6 @@
 # Notes
 
 ## Open questions about the spec
-- **Should a schedule pass over a topic whose question is still unanswered?** They don't, so boxes
-  and adaptive often send a silent pupil the same topic again, while fixed moves on. This can decide
-  the verdict. On README.md's example with `--move-on-after 3 --remind-after 2 --pupils 50000`,
-  fixed leads adaptive by 7.3 points for the least-access pupils. In a trial that passed over such
-  topics, adaptive led fixed by 2.3.
 - **In what order should topics from the same day be asked?** It's by name. Fixed and boxes start in
   that order, so with too few texts to reach every topic, renaming topics can change the verdict.
   The alternative is an order that's drawn for each pupil, which the margin would then cover.
@@ -32,11 +27,18 @@
    same command always prints the same report.
 5. The pupils with the least phone access are shown on their own, and none of them is left out.
 6. Nobody is asked about a topic before its lesson, or learns from a text without the phone.
+7. No pupil is asked about a topic while a question on it, sent less than 14 days before, is
+   unanswered.
 
 ## Other rules
 - The exam is in the morning, so nothing is sent on its day, and a reply that's due then is lost.
 - Every topic counts equally in the exam, and every pupil attends every lesson.
 - A topic is asked at most once a day. Between equals, the one that has waited longest goes first.
+- A question sent on 4 January and not answered lets its topic be asked again on the 18th. Its
+  reminder doesn't restart the count, and it can still be answered after that.
+- Only a reply that's matched to the question ends a hold early, whether it's right or wrong. One
+  that's on its way, unmatched or matched to another question doesn't.
+- A held topic keeps its place in turn, its box and its due day.
 - A question or a reminder goes only if today's share of the allowance covers it and one feedback.
   Feedback may overdraw today's share. A reply gets none if the allowance is spent.
 - No reminder goes unless `--remind-after` is less than `--move-on-after`.

@@ -16,18 +16,18 @@ prints
     Everyone: 1,000 pupils (40.0 phone evenings on average)
     Schedule  Recall  Questions  Feedback  Reminders  Most  Unmatched
     no texts    6.2%
-    fixed      73.2%       46.2      44.5       11.3   120       6.2%
-    boxes      73.5%       45.9      44.2       11.3   120       6.2%
-    adaptive   75.7%       46.2      44.5       11.3   120       6.2%
-    Best: adaptive leads fixed by 2.5 ± 0.7 and boxes by 2.2 ± 0.7 points.
+    fixed      73.2%       46.3      44.5       11.3   120       6.2%
+    boxes      74.0%       46.0      44.3       11.2   120       6.2%
+    adaptive   76.3%       46.2      44.5       11.2   120       6.1%
+    Best: adaptive leads fixed by 3.1 ± 0.6 and boxes by 2.3 ± 0.6 points.
 
     Least phone access: 255 pupils, with the phone on at most 24 evenings (15.7 phone evenings on average)
     Schedule  Recall  Questions  Feedback  Reminders  Most  Unmatched
     no texts    6.1%
-    fixed      58.6%       33.4      30.9       12.2   119       6.6%
-    boxes      55.4%       32.5      30.0       12.2   115       7.0%
-    adaptive   57.6%       33.0      30.5       12.2   119       6.9%
-    Too close to call: fixed leads boxes by 3.2 ± 1.9 and adaptive by 1.0 ± 1.9 points.
+    fixed      58.7%       33.6      31.2       12.2   119       6.4%
+    boxes      57.0%       32.8      30.3       12.2   119       6.5%
+    adaptive   59.3%       32.7      30.2       12.1   115       6.6%
+    Too close to call: adaptive leads fixed by 0.6 ± 1.6 and boxes by 2.3 ± 1.6 points.
 
 and a few lines that explain the columns.
 
@@ -62,7 +62,9 @@ some are overlooked, and some replies arrive days late. NOTES.md has the numbers
 
 **The service** sends one multiple-choice question at a time. A reply brings feedback, and then the
 next question. Silence brings one reminder, and later a new question. The allowance is released
-evenly over the term, and what's unspent carries over. A schedule only chooses the topic:
+evenly over the term, and what's unspent carries over. An unanswered question holds its topic back
+for 14 days, or until a reply is matched to it. A schedule only chooses the topic, among those that
+aren't held, and if there are none, no question goes:
 
 | Schedule | It asks about |
 |-|-|
@@ -70,11 +72,9 @@ evenly over the term, and what's unspent carries over. A schedule only chooses t
 | boxes | The topic that has been due longest, or nothing if none is due. A right answer moves a topic up through boxes that rest it for 1, 3, 7, 14 and 28 days, and a wrong one sends it back to the first. |
 | adaptive | The topic where a question should add most to recall in two weeks, or at the exam if that's sooner. It estimates that from the staff's half-lives and the replies, allowing for lucky guesses. |
 
-Three things to know before you trust a verdict:
+Two things to know before you trust a verdict:
 - The model isn't fitted to real pupils. It flatters the adaptive schedule, which knows the formulas
   that these pupils follow, though not any pupil's numbers.
-- Boxes and adaptive don't allow for questions that are still unanswered, so they often send a
-  silent pupil the same topic again. That favors fixed, above all with a short `--move-on-after`.
 - Fixed and boxes start on each day's topics in order of name. That can decide the verdict if there
   are too few texts to reach every topic.
 
@@ -95,6 +95,8 @@ Three things to know before you trust a verdict:
 - A matched reply gets one feedback text, unless the allowance is spent.
 - No question, reminder or feedback is sent before its topic's lesson. Reading the lessons' dates is
   only tested.
+- No pupil is asked about a topic while a question on it, sent less than 14 days before, has no reply
+  matched to it. That the hold then ends is only tested.
 - On an evening without the phone, a pupil reads and answers nothing.
 
 The proofs start from the topics and options once they've been read, and stop before anything is

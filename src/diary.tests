@@ -2,13 +2,13 @@ import ./pupil { Population }
 import ./samples { course_of, usual_setup }
 
 test "a pupil with no phone is only sent texts" {
-  usual = usual_setup(course_of("Area,,0.01,\n", days: 8), 100)
+  usual = usual_setup(course_of("Area,,0.01,\n", days: 15), 100)
   population = Population { ..usual.population, least_access: 0, most_access: 0 }
   expect render(Setup { ..usual, population }, :boxes, 5).lines() == [
     "Pupil 5 under the boxes schedule",
     "2027-01-04  service  sends question 1 (Area)",
     "2027-01-07  service  sends a reminder of question 1 (Area)",
-    "2027-01-11  service  sends question 2 (Area)",
+    "2027-01-18  service  sends question 2 (Area)",
     "Sent 3 of 100 texts. Expected exam recall is 0.0%.",
   ]
 }

@@ -14,6 +14,9 @@ pub data Service { allowance: Allowance, choices: Choices, remind_after: Wait, m
 // A question or a reminder is only worth sending if its feedback can be paid for too.
 const texts_per_exchange = 2
 
+// An unanswered question holds its topic back for this long.
+const days_held = 14
+
 type Turn { topic: TopicId, last_asked: Question? = none }
 type Newest { question: Question, is_reminded: Bool = false }
 
@@ -51,6 +54,13 @@ pub type Tutor {
   claim every method {
     every at in (old @outbox).sent.size..@outbox.sent.size {
       if @outbox.sent[at] is :question(asked) { asked.asked_on == @today }
+    }
+  }
+
+  // Only a topic's last question can be holding it back, so its turn needn't keep the others.
+  claim every turn in @turns {
+    every text in @outbox.sent {
+      if holds_back(text, @markbook, turn.topic, @today) { turn.last_asked == text.about() }
     }
   }
 
@@ -151,11 +161,17 @@ fn Tutor.awaited(self) -> Newest? {
 
 fn Tutor.next_topic(self) -> TopicId? {
   candidates = @turns.filter_map(turn => {
-    has_had_lesson = @course.topics[turn.topic].lesson_day <= @today
-    if has_had_lesson and turn.last_asked?.asked_on != @today { turn.topic } else { none }
+    if @may_ask(turn) { turn.topic } else { none }
   })
 
   @schedule.choose(@course, candidates, @today)
+}
+
+// A topic is asked from the day of its lesson, at most once a day, and not while it's held.
+fn Tutor.may_ask(self, turn: Turn) -> Bool {
+  if @course.topics[turn.topic].lesson_day > @today { return false }
+  last = turn.last_asked else return true
+  @today - last.asked_on >= if @markbook.is_open(last.number) { days_held } else { 1 }
 }
 
 fn Tutor.ask(edit self, topic: TopicId) {

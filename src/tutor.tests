@@ -45,8 +45,8 @@ test "a silent pupil gets one reminder, and later a new question" {
 }
 
 test "there's no reminder if the tutor moves on first" {
-  expect texts(course_of("A,,5,\n", days: 7), Service { ..ample, move_on_after: 3 }, [])
-    == ["0: Q0", "3: Q0", "6: Q0"]
+  course = course_of("A,,5,\nB,A,5,\nC,B,5,\n", days: 7)
+  expect texts(course, Service { ..ample, move_on_after: 3 }, []) == ["0: Q0", "3: Q1", "6: Q2"]
 }
 
 test "the allowance is spread over the term" {
@@ -96,19 +96,19 @@ test "a late reply moves its own topic, from the day that it arrives" {
 }
 
 test "the schedule hears of a reply even when there's no text left for its feedback" {
-  course = course_of("A,,5,\n", days: 3)
+  course = course_of("A,,5,\n", days: 30)
   var tutor = Tutor(course, Service { ..ample, allowance: 3, move_on_after: 1 }, :boxes)
-  for day in 0..3 {
+  for day in 0..30 {
     tutor.start_day(day)
     tutor.prompt()
   }
 
-  // The wrong answer would rest the topic until day 3, and the right one rests it until day 5.
+  // The wrong answer would rest the topic until day 30, and the right one until day 32.
   [first, second] = tutor.markbook.entries.map(entry => entry.question) else panic("two were asked")
   _ = tutor.receive(Reply { number: first.number, choice: first.right_choice + 1 })
   expect tutor.outbox.room() == 0
   _ = tutor.receive(Reply { number: second.number, choice: second.right_choice })
-  expect [4, 5].map(day => tutor.schedule.choose(course, [0], day)) == [none, 0]
+  expect [31, 32].map(day => tutor.schedule.choose(course, [0], day)) == [none, 0]
 }
 
 type Gap = Int where 1 <= it <= 15
