@@ -1,4 +1,5 @@
 // These tests audit the log of whole terms, under generated conditions.
+import random
 import ./adaptive { Estimate }
 import ./boxes { Boxes }
 import ./course { TopicId }
@@ -185,4 +186,70 @@ test "texts do nothing for a pupil who never has the phone" (conditions: Conditi
   silent = Setup { ..setup, service: Service { ..setup.service, allowance: 0 } }
   expect run(setup, conditions.kind, 1).pupil.exam_recall()
     == run(silent, :fixed, 1).pupil.exam_recall()
+}
+
+// The topics that a pupil who never replies is asked about, one a day.
+fn silent_order(course: Course, kind: Kind, seed: Int, number: Int) -> List<TopicId> {
+  usual = usual_setup(course, 1000)
+  setup = Setup {
+    ..usual,
+    service: Service { ..usual.service, move_on_after: 1 },
+    population: Population { ..usual.population, least_access: 0, most_access: 0 },
+    seed,
+  }
+
+  run(setup, kind, number).tutor.markbook.entries.map(entry => entry.question.topic)
+}
+
+// Each place should go, with equal chance, to any topic of the earliest day left whose
+// prerequisites have theirs. Names play no part.
+fn chance_of(order: [TopicId], course: Course) -> F64 {
+  var chance = 1.0
+  for place, topic in order {
+    ready = order[place..].filter(id => {
+      order[place..].all(other => course.topics[id].lesson_day <= course.topics[other].lesson_day)
+        and course.topics[id].prerequisites.all(needed => order[..place].has(needed))
+    })
+
+    chance *= if ready.has(topic) { 1.0 / F64(ready.size) } else { 0.0 }
+  }
+
+  chance
+}
+
+type Position = Int where 0 <= it < 4
+data Lesson { is_earlier: Bool, needs: [Position?; 2] }
+
+test "each starting order is as common as it should be, whatever the topics are called" (
+  lessons: [Lesson; 4],
+  seed: Int,
+) {
+  var names = ["A", "B", "C", "D"], luck = random.new(seed), rows = ""
+  luck.shuffle(edit names)
+  for at, lesson in lessons {
+    needs = lesson.needs
+      .filter_map(needed => needed)
+      .filter(needed => needed < at and (lessons[needed].is_earlier or not lesson.is_earlier))
+      .map(needed => names[needed])
+    rows.add(
+      "{names[at]},{needs.join(";")},5,{if lesson.is_earlier { "2027-01-01" } else { "" }}\n"
+    )
+  }
+
+  course = course_of(rows, days: 4)
+  pupils = 1000
+  var times_seen = Map<List<TopicId>, Int>(), chance_seen = 0.0
+  for number in 1..=pupils {
+    times_seen.increment(silent_order(course, :fixed, seed, number))
+  }
+
+  for order, times in times_seen {
+    expect order.sorted() == [0, 1, 2, 3]
+    chance = chance_of(order, course)
+    standard_error = (F64(pupils) * chance * (1.0 - chance)).sqrt()
+    expect (F64(times) - F64(pupils) * chance).abs() <= 6.0 * standard_error
+    chance_seen += chance
+  }
+
+  expect (chance_seen - 1.0).abs() < 1e-9
 }
