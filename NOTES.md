@@ -1,9 +1,6 @@
 # Notes
 
 ## Open questions about the spec
-- **In what order should topics from the same day be asked?** It's by name. Fixed and boxes start in
-  that order, so with too few texts to reach every topic, renaming topics can change the verdict.
-  The alternative is an order that's drawn for each pupil, which the margin would then cover.
 - **Should a reply with no number be marked at all?** It is, by the rule below, so about 1 mark in
   160 on README.md's example goes to the wrong question. Refusing all such replies would end that,
   and cost every schedule about 5 points of recall there.
@@ -29,6 +26,8 @@
 6. Nobody is asked about a topic before its lesson, or learns from a text without the phone.
 7. No pupil is asked about a topic while a question on it, sent less than 14 days before, is
    unanswered.
+8. Renaming topics moves the figures no more than another seed would, and the order of the sheet's
+   rows makes no difference at all.
 
 ## Other rules
 - The exam is in the morning, so nothing is sent on its day, and a reply that's due then is lost.
@@ -60,6 +59,7 @@
 - A schedule is called best only if its lead over each other one, pupil by pupil, is beyond the 95%
   margin and at least 0.05 points. A group of fewer than 30 pupils gets no verdict.
 - Pupils are numbered from 1. `--diary` takes any number, whatever `--pupils` is.
-- Topics that are taught on the same day are taken by name, except that a prerequisite is brought
-  forward. The order of the sheet's rows makes no difference.
+- In a day's starting order, each next place goes, with equal chance, to any topic whose
+  prerequisites have theirs. The seed and the pupil's number fix that order, in the diary as in the
+  report, and it's unrelated to the pupil's memory and phone evenings.
 - Topics' names are compared without regard to case. A half-life is 0.01 to 100,000 days.

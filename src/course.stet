@@ -52,7 +52,7 @@ Row is csv.Csv
 pub fn read(sheet: Str, start: time.Date, exam: time.Date) -> Course {
   require start < exam
 
-  // Names settle the order within a day, so that sorting the sheet can't change the report.
+  // Names settle the numbering within a day, so that sorting the sheet can't change the report.
   rows = csv.decode<Row>(sheet, ',', csv.RecordOptions { trim_cells: true })
     .sorted_by(row => (row.taught_on else start, unicode.name_key(row.topic)))
   if rows.is_empty() { fail Mistake.no_topics }

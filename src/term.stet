@@ -6,6 +6,7 @@ import ./outbox { Message }
 import ./pupil { Answer, Population, Pupil }
 import ./replay { tutor_alone }
 import ./schedule { Kind }
+import ./starting_order
 import ./tutor { Service, Tutor }
 
 pub data Setup { course: Course, service: Service, population: Population, seed: Int }
@@ -27,16 +28,30 @@ pub fn run(setup: read Setup, kind: Kind, number: Int) -> Term {
 
   // The tutor ends up exactly like one that had no pupil, and was only handed the pupil's replies,
   // each once and on the day that it arrived. So nothing else about the pupil can have swayed it.
-  spec new_tutor = Tutor(setup.course, setup.service, kind)
-  claim identical(tutor_alone(new_tutor, result.pupil.replies, setup.course.days), result.tutor)
+  // It starts from the pupil's drawn order, which is the same under every schedule.
+  claim identical(
+    tutor_alone(
+      Tutor(
+        setup.course,
+        setup.service,
+        kind,
+        starting_order.draw(setup.course, setup.seed, number),
+      ),
+      result.pupil.replies,
+      setup.course.days,
+    ),
+    result.tutor,
+  )
 
   // Who the pupil is doesn't depend on the schedule or on the service.
   claim result.is_of(setup, number)
 
+  order = starting_order.draw(setup.course, setup.seed, number)
+  tutor = Tutor(setup.course, setup.service, kind, order)
   var term = Term {
     pupil: Pupil.invent(setup.course, setup.population, setup.seed, number),
-    tutor: Tutor(setup.course, setup.service, kind),
-    new_tutor: proof_only(new_tutor),
+    new_tutor: proof_only(tutor),
+    tutor,
   }
 
   for day in 0..setup.course.days {

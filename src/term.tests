@@ -21,6 +21,7 @@ data Conditions {
 }
 
 const topics = "A,,9,2026-11-01\nB,A,4,\nC,A;B,20,2027-01-11\nD,,1,2027-01-20\nE,C,6,2027-02-02\n"
+  + "F,,12,\nG,,12,\n"
 
 // Generated numbers lean toward 0, so access is counted down from every evening.
 fn Conditions.setup(self) -> Setup {
@@ -54,7 +55,8 @@ test "a tutor given the same replies, and no pupil, sends the same texts" (condi
   setup = conditions.setup()
   term = run(setup, conditions.kind, 1)
 
-  var tutor = Tutor(setup.course, setup.service, conditions.kind)
+  order = starting_order.draw(setup.course, setup.seed, 1)
+  var tutor = Tutor(setup.course, setup.service, conditions.kind, order)
   for today in 0..setup.course.days {
     tutor.start_day(today)
     var is_evening = false
@@ -89,8 +91,7 @@ test "each question is what its schedule's rule picks, of the topics that aren't
     }
 
     :sent(:question(question)) = event else continue
-    candidates = List<TopicId>
-      .filled_by(course.topics.size, topic => topic)
+    candidates = starting_order.draw(course, setup.seed, 1)
       .filter(topic => course.topics[topic].lesson_day <= day and not asked.has((topic, day)))
       .filter(topic => not unanswered.any((_, sent) => sent.0 == topic and day - sent.1 < 14))
       .sorted_by(topic => asked.find_last_where(earlier => earlier.0 == topic) else -1)

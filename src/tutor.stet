@@ -85,14 +85,15 @@ spec fn holds_back(text: Message, markbook: Markbook, topic: TopicId, day: Day) 
     and day - asked.asked_on < 14
 }
 
-pub fn Tutor.new(course: read Course, service: Service, kind: Kind) -> Tutor {
+// `order` has each topic once, in the order of their first turns.
+pub fn Tutor.new(course: read Course, service: Service, kind: Kind, order: [TopicId]) -> Tutor {
   Tutor {
     outbox: Outbox(service.allowance),
     markbook: Markbook(),
     course,
     service,
     schedule: Schedule(kind, course, service.choices),
-    turns: List.filled_by(course.topics.size, topic => Turn { topic }),
+    turns: order.map(topic => Turn { topic }),
     choice_order: random.new(0),
   }
 }

@@ -3,6 +3,11 @@ import ./samples { course_of }
 
 const ample = Service { allowance: 1000, choices: 4, remind_after: 3, move_on_after: 7 }
 
+// This tutor starts on the topics in the course's own order.
+fn new_tutor(course: read Course, service: Service, kind: Kind) -> Tutor {
+  Tutor(course, service, kind, List<TopicId>.filled_by(course.topics.size, topic => topic))
+}
+
 // Q, R or F for the kind of text, and then its topic.
 fn label(message: Message) -> Text {
   match message {
@@ -15,7 +20,7 @@ fn label(message: Message) -> Text {
 // Runs a term, and lists each day's texts. On the days in `replies_on`, the pupil answers every
 // question that comes.
 fn texts(course: Course, service: Service, replies_on: [Day]) -> List<Text> {
-  var tutor = Tutor(course, service, :fixed), days = List<Text>()
+  var tutor = new_tutor(course, service, :fixed), days = List<Text>()
   for day in 0..course.days {
     before = tutor.outbox.sent.size
     tutor.start_day(day)
@@ -65,7 +70,7 @@ test "nothing is asked if its feedback couldn't be paid for" {
 
 test "late replies are still marked once the allowance is spent, but get no feedback" {
   course = course_of("A,,5,\nB,,5,\n", days: 3)
-  var tutor = Tutor(course, Service { ..ample, allowance: 3, move_on_after: 1 }, :fixed)
+  var tutor = new_tutor(course, Service { ..ample, allowance: 3, move_on_after: 1 }, :fixed)
   for day in 0..3 {
     tutor.start_day(day)
     tutor.prompt()
@@ -80,7 +85,7 @@ test "late replies are still marked once the allowance is spent, but get no feed
 
 test "a late reply moves its own topic, from the day that it arrives" {
   course = course_of("A,,5,\nB,,5,\n")
-  var tutor = Tutor(course, ample, :boxes)
+  var tutor = new_tutor(course, ample, :boxes)
   for day in [0, 7] {
     tutor.start_day(day)
     tutor.prompt()
@@ -97,7 +102,7 @@ test "a late reply moves its own topic, from the day that it arrives" {
 
 test "the schedule hears of a reply even when there's no text left for its feedback" {
   course = course_of("A,,5,\n", days: 30)
-  var tutor = Tutor(course, Service { ..ample, allowance: 3, move_on_after: 1 }, :boxes)
+  var tutor = new_tutor(course, Service { ..ample, allowance: 3, move_on_after: 1 }, :boxes)
   for day in 0..30 {
     tutor.start_day(day)
     tutor.prompt()
@@ -130,7 +135,7 @@ fn topic_due(log: [Sent], topics: Size, today: Day) -> TopicId? {
 test "a topic is held until its question is matched or 14 days old, and no longer" (steps: [Step]) {
   course = course_of("A,,5,\nB,A,5,\nC,B,5,\n", days: 100_000)
   service = Service { ..ample, allowance: 1_000_000, move_on_after: 1 }
-  var tutor = Tutor(course, service, :fixed), log = List<Sent>()
+  var tutor = new_tutor(course, service, :fixed), log = List<Sent>()
   for step in steps {
     match step {
       :wait(days) => tutor.start_day(tutor.today + days)
