@@ -1,5 +1,6 @@
 import ./outbox { Message }
 import ./samples { course_of }
+import ./starting_order
 
 // These pupils always have the phone, read every text and reply at once.
 const keen = Population {
@@ -264,4 +265,35 @@ test "the next seed invents new pupils, and doesn't just renumber them" {
   }
 
   expect aptitudes.size == 30
+}
+
+// Pearson's correlation.
+fn correlation(xs: [F64], ys: [F64]) -> F64 {
+  mean_x = xs.sum() / F64(xs.size)
+  mean_y = ys.sum() / F64(ys.size)
+  products = List.filled_by(xs.size, at => (xs[at] - mean_x) * (ys[at] - mean_y))
+  products.sum() / (xs.sum(x => (x - mean_x).powi(2)) * ys.sum(y => (y - mean_y).powi(2))).sqrt()
+}
+
+// The numbers that were drawn when this pupil was invented.
+fn Pupil.traits(self) -> List<F64> {
+  var traits = @memory.map(curve => curve.half_life.ln())
+  traits.push(@aptitude)
+  traits + @has_phone.map(has_phone => if has_phone { 1.0 } else { 0.0 })
+}
+
+test "the starting order says nothing about a pupil's memory or phone evenings" {
+  seed = each(1, -7)
+  course = course_of("A,,5,\nB,,5,\nC,,5,\nD,,5,\n", days: 4)
+  population = Population { ..keen, least_access: 10, most_access: 90 }
+  numbers = List.filled_by(4000, at => at + 1)
+  traits = numbers.map(number => Pupil.invent(course, population, seed, number).traits())
+  orders = numbers.map(number => starting_order.draw(course, seed, number))
+  for place in 0..course.topics.size {
+    topics = orders.map(order => F64(order[place]))
+    for at in 0..traits[0].size {
+      // This is about four standard errors for 4,000 pupils.
+      expect correlation(topics, traits.map(drawn => drawn[at])).abs() < 0.065
+    }
+  }
 }

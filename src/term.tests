@@ -254,3 +254,20 @@ test "each starting order is as common as it should be, whatever the topics are 
 
   expect (chance_seen - 1.0).abs() < 1e-9
 }
+
+test "a pupil has one starting order under every schedule" (seed: Int, number: Int) {
+  // The topics are alike, so that the order is all that any schedule has to go by.
+  course = course_of("A,,5,\nB,,5,\nC,,5,\nD,,5,\nE,,5,\n", days: 5)
+  expect silent_order(course, each(Kind.all), seed, number)
+    == starting_order.draw(course, seed, number)
+}
+
+test "another seed draws other orders" {
+  course = course_of("A,,5,\nB,,5,\nC,,5,\nD,,5,\nE,,5,\n")
+  alike = List.filled_by(1200, at => at + 1).count(number => {
+    starting_order.draw(course, 1, number) == starting_order.draw(course, 2, number)
+  })
+
+  // There are 120 orders, so about 10 pupils should keep theirs by chance.
+  expect alike < 25
+}
