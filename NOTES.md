@@ -1,20 +1,19 @@
 # Notes
 
 ## Open questions about the spec
-- **Should a reply with no number be marked at all?** It is, by the rule below, so about 1 mark in
-  160 on README.md's example goes to the wrong question. Refusing all such replies would end that,
-  and cost every schedule about 5 points of recall there.
-- **Should feedback be set aside for every open question?** It's set aside for one, so a pupil who
-  answers a backlog can run out. On the example's topics with `--allowance 10 --most-access 25`,
-  1 matched reply in 20 gets none. The alternative leaves texts unspent on pupils who never reply.
-- **Is the allowance for the term, or for each week?** It's taken to be for the whole term, and to
-  count the texts that the service sends. A pupil's own replies aren't counted.
-- **How do pupils learn and forget?** The spec gives no model, so the program's is invented, and
-  isn't fitted to real pupils. The ranking of the schedules is only as good as that model.
-- **Do prerequisites hold questions back?** They're taken not to, since that would lock pupils who
-  seldom have the phone out of the later topics. A weak prerequisite makes a topic harder to learn.
-- **Who has "the least phone access"?** The quarter of the pupils with the fewest phone evenings,
-  and anyone who ties with them.
+None. The owner has settled these:
+- **A reply with no number is marked,** by the rule below, though a few marks then go to the wrong
+  question.
+- **Feedback is set aside for one question,** and not for every open one, so a pupil who answers a
+  backlog can run out.
+- **The allowance is for the whole term.** It counts the texts that the service sends, and not a
+  pupil's own replies.
+- **The model of learning and forgetting is invented,** and isn't fitted to real pupils. The ranking
+  of the schedules is only as good as that model.
+- **Prerequisites hold no question back,** since that would lock pupils who seldom have the phone
+  out of the later topics. A weak prerequisite makes a topic harder to learn.
+- **"The least phone access" is the lowest quarter** of the pupils by phone evenings, and anyone who
+  ties with them.
 
 ## Rules that must always hold
 1. No pupil is sent more texts than the allowance, counting feedback and reminders.

@@ -48,7 +48,8 @@ A CSV file, with the rows in any order:
     Division,Multiplication,16,
     Factors,Multiplication; Division,12,2027-01-08
 
-- `prerequisites` are other topics, separated by `;`. None can be taught later than this one.
+- `prerequisites` are other topics, separated by `;`. None can be taught later than this one. A
+  topic with `;` in its name can't be a prerequisite, since its name would be read as two.
 - `half_life_days` is the forgetting rate: the days to forget half of the topic, with no practice.
 - `taught_on` is the day of the lesson, which may be before the term. Blank means the first day.
 
@@ -76,28 +77,31 @@ The topics get their first turns in the order of their lessons. Within a day, th
 each pupil, with prerequisites first, and is the same under every schedule. So the margins cover it,
 and renaming topics moves the figures no more than another `--seed` would.
 
-Before you trust a verdict, know that the model isn't fitted to real pupils. It flatters the adaptive
-schedule, which knows the formulas that these pupils follow, though not any pupil's numbers.
+Before you trust a verdict, know that the model isn't fitted to real pupils. It flatters the
+adaptive schedule, which knows the formulas that these pupils follow, though not any pupil's
+numbers.
 
 ## What's proved and what's tested
 
 **Proved,** for every run that finishes:
 - No pupil is sent more texts than the allowance, counting feedback and reminders.
-- A schedule hears only of replies that have arrived, and learns nothing else about the pupil. The
-  service sends just the texts that it would send with no pupil at all, if it were handed each reply
-  once, on the day that it's due. The schedule is told of each match as it was marked, and dated
-  that day. What a pupil puts in a reply, and what the schedule makes of it, are only tested.
+- A schedule hears only of replies that have arrived. The service sends just the texts that it would
+  send with no pupil at all, if it were handed the starting order, and then each reply once, on the
+  day that it's due. The schedule is told of each match as it was marked, and dated that day. What a
+  pupil puts in a reply, what the schedule makes of it, and that the starting order says nothing
+  about the pupil are only tested.
 - Every schedule, and sending nothing, is tried on the same pupil: the same phone evenings, aptitude
   and starting half-lives. The luck of each guess or delay can differ. Each schedule is credited with
   its own term's recall for that pupil. Adding up the pupils is only tested.
+- For one pupil, the service is handed the same starting order under every schedule.
 - Each reply is matched to at most one question, and never to one other than it names. The first
   reply that names an open question is matched to it, however late in the term, and later ones
   change no mark. A reply with no number can be matched to the wrong question.
 - A matched reply gets one feedback text, unless the allowance is spent.
 - No question, reminder or feedback is sent before its topic's lesson. Reading the lessons' dates is
   only tested.
-- No pupil is asked about a topic while a question on it, sent less than 14 days before, has no reply
-  matched to it. That the hold then ends is only tested.
+- No pupil is sent a new question on a topic while one that was sent less than 14 days before has no
+  reply matched to it. That the hold ends when it should is only tested.
 - On an evening without the phone, a pupil reads and answers nothing.
 
 The proofs start from the topics and options once they've been read, and stop before anything is
@@ -111,6 +115,8 @@ call the pupil's code. Nothing reads the clock or the machine's random numbers.
 - The memory model, and how pupils are invented, guess, overlook texts and reply late.
 - When questions and reminders go, and which topic each schedule picks. The adaptive one is compared
   with a plain model.
+- That each starting order has the chance that it should, and that renaming topics doesn't move the
+  verdict.
 - Who is in the least-access group, and that its section shows those pupils' own figures.
 - The report's figures, margins and verdicts, the diary, and that a command repeats its report.
 - That the example above prints what it shows.

@@ -12,7 +12,7 @@ test "topics are put in teaching order, whatever order the sheet has" {
   expect "{sheet.date(sheet.days)}" == "2027-02-03"
 }
 
-test "one day's topics go by name, except that a prerequisite is brought forward" {
+test "one day's topics are numbered by name, except that a prerequisite is brought forward" {
   sheet = course_of("E,,5,\nD,,5,\nC,D,5,\nb,,5,\nA,E,5,2027-01-05\n")
   expect sheet.topics.map(topic => topic.name) == ["b", "D", "C", "E", "A"]
 }
@@ -25,6 +25,11 @@ test "a sheet that makes no sense is refused" {
   expect course_of("A,A,5,\n") fails Mistake.circular(["A", "A"])
   expect course_of("A,B,5,\nB,A,5,\n") fails Mistake.circular(["A", "B", "A"])
   expect course_of("A,B,5,\nB,,5,2027-01-05\n") fails Mistake.prerequisite_too_late("A", "B")
+}
+
+test "a topic may have a semicolon in its name, but then can't be a prerequisite" {
+  expect course_of("A;B,,5,\n").topics[0].name == "A;B"
+  expect course_of("A;B,,5,\nC,A;B,5,\n") fails Mistake.unknown_prerequisite("C", "A")
 }
 
 test "the last day for a lesson is the day before the exam" {

@@ -1,6 +1,6 @@
 #!/bin/sh
-# A revision term has 20 topics from one day, and too few texts to reach them all. Naming them A to T
-# or T to A has to give the same verdicts, and leads that differ by no more than their margins allow.
+# A revision term has 20 topics from one day, and too few texts to reach them all. Naming them A to
+# T or T to A has to give the same verdicts, and leads that differ by no more than their margins.
 set -eu
 
 # Prints the verdicts for everyone and for the least-access pupils, with the topics named in turn.
