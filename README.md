@@ -73,8 +73,8 @@ aren't held, and if there are none, no question goes:
 | boxes | The topic that has been due longest, or nothing if none is due. A right answer moves a topic up through boxes that rest it for 1, 3, 7, 14 and 28 days, and a wrong one sends it back to the first. |
 | adaptive | The topic where a question should add most to recall in two weeks, or at the exam if that's sooner. It estimates that from the staff's half-lives and the replies, allowing for lucky guesses. |
 
-The topics get their first turns in the order of their lessons. Within a day, the order is drawn for
-each pupil, with prerequisites first, and is the same under every schedule. So the margins cover it,
+Fixed starts on the topics in the order of their lessons, and the others use that order to settle
+ties. Within a day, it's drawn for each pupil, with prerequisites first. So the margins cover it,
 and renaming topics moves the figures no more than another `--seed` would.
 
 Before you trust a verdict, know that the model isn't fitted to real pupils. It flatters the
