@@ -27,6 +27,10 @@ None. The owner has settled these:
    unanswered.
 8. Renaming topics moves the figures no more than another seed would, and the order of the sheet's
    rows makes no difference at all.
+9. A recommended plan never costs more than the budget or leaves either group short of the target,
+   and no listed plan is a better choice by the rules for recommending one.
+10. Every plan is tried on the same pupils and phone evenings, within its own allowance. Its recall
+    is just what the ordinary report gives for its settings, whichever other plans are listed.
 
 ## Other rules
 - The exam is in the morning, so nothing is sent on its day, and a reply that's due then is lost.
@@ -39,7 +43,8 @@ None. The owner has settled these:
 - A held topic keeps its place in turn, its box and its due day.
 - A question or a reminder goes only if today's share of the allowance covers it and one feedback.
   Feedback may overdraw today's share. A reply gets none if the allowance is spent.
-- No reminder goes unless `--remind-after` is less than `--move-on-after`.
+- No reminder goes if `--remind-after` is `never`, or isn't less than `--move-on-after`. The table of
+  plans shows both as `never`, in one row.
 - A reply with no number is matched to the newest question, if that's open and the one before isn't.
   Otherwise it's unmatched. So one that's a repeat, or a first reply to an older question, can be
   marked against the wrong question. The real reply to that question is then unmatched.
@@ -62,3 +67,16 @@ None. The owner has settled these:
   prerequisites have theirs. The seed and the pupil's number fix that order, in the diary as in the
   report, and it's unrelated to the pupil's memory and phone evenings.
 - Topics' names are compared without regard to case. A half-life is 0.01 to 100,000 days.
+- A comma makes a list, even of one value twice. A list is refused if a value is empty or has a
+  needless leading zero, with or without a sign. A value on its own, such as `060`, may have one.
+- `--price` is 0.01 to 1000000 and `--budget` is 0 to 1000000, each with at most two decimals.
+  `--target` is a whole number from 0 to 100.
+- A list, `--price`, `--budget` or `--target` is refused with `--diary`, and the message names both.
+- Plans go by cost, cheapest first. Among equals, no texts is first, and the rest go by allowance,
+  move-on wait, reminder wait (`never` last), and then fixed, boxes, adaptive.
+- Plans are compared by their figures as printed: costs rounded up to the cent, and recalls and
+  margins to a tenth of a point. Plans with the same cost and recalls don't beat each other.
+- A tie for the recommendation goes to the higher least-access recall, then the higher recall for
+  everyone, then the earlier row.
+- A group of fewer than 30 pupils has no margins, and then no plan is recommended, even for a budget.
+- Prices, costs, allowances and waits are printed with the plans as they'd be typed, with no commas.
