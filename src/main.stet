@@ -4,6 +4,7 @@ import csv
 import io
 import system
 import time
+import ./arguments
 import ./comparison { PupilCount }
 import ./course
 import ./diary
@@ -25,7 +26,7 @@ data Options {
   exam: time.Date,  // the day of the exam
   allowance: Allowance,  // the most texts a pupil is sent in the term, with feedback and reminders
   choices: Choices = 4,  // the choices in each question, which set the chance of a lucky guess
-  remind_after: Wait = 3,  // days from an unanswered question to its reminder
+  remind_after: Text = "3",  // days from an unanswered question to its reminder, or never
   move_on_after: Wait = 7,  // days from an unanswered question to the next question
   pupils: PupilCount = 1000,  // how many pupils to invent
   least_access: Percent = 10,  // the lowest share of evenings with a phone that a pupil can expect
@@ -54,15 +55,19 @@ Options is cli.Cli {
   diary as "--diary PUPIL"
 }
 
-fn read_setup(options: Options) -> Setup {
+fn read_service(options: Options) -> Service {
+  Service {
+    allowance: options.allowance,
+    choices: options.choices,
+    remind_after: arguments.reminder_wait(options.remind_after),
+    move_on_after: options.move_on_after,
+  }
+}
+
+fn read_setup(options: Options, service: Service) -> Setup {
   Setup {
     course: course.read(io.read_text(options.topics.path()), options.start, options.exam),
-    service: Service {
-      allowance: options.allowance,
-      choices: options.choices,
-      remind_after: options.remind_after,
-      move_on_after: options.move_on_after,
-    },
+    service,
     population: Population {
       least_access: options.least_access,
       most_access: options.most_access,
@@ -80,8 +85,9 @@ fn report_error(exit_code: u8, message: Str) -> u8 {
 
 fn main() -> u8 {
   options = cli.read<Options>("practice") catch e { return cli.report(e) }
+  service = read_service(options) catch e { return cli.report(e) }
   file = options.topics.text()
-  setup = read_setup(options) catch e {
+  setup = read_setup(options, service) catch e {
     return match e {
       io.Error(problem) => report_error(2, "{problem.unquoted()}")
       csv.ParseError(problem) => report_error(1, "{file}: {problem}")

@@ -321,3 +321,38 @@ test "the report counts no texts for the days when every topic is held" with sce
     expect run_command(command) == CommandResult { stdout: shown }
   })
 }
+
+const four_topics = "Multiplication,,24,\nDivision,Multiplication,16,\n"
+  + "Fractions,Division,10,2027-01-08\nRatio,Fractions,8,2027-01-14\n"
+
+test "--remind-after never sends no reminders" with scenarios {
+  opening = """
+    2027-01-07  service  sends question 1 (Multiplication)
+    2027-01-14  service  sends question 2 (Division)
+    """
+  ending = "Sent 5 of 10 texts. Expected exam recall is 0.0%."
+  fixed = """
+    {opening}
+    2027-01-21  service  sends question 3 (Fractions)
+    2027-01-28  service  sends question 4 (Ratio)
+    2027-02-04  service  sends question 5 (Multiplication)
+    {ending}
+    """
+  boxes = """
+    {opening}
+    2027-01-21  service  sends question 3 (Multiplication)
+    2027-01-28  service  sends question 4 (Division)
+    2027-02-04  service  sends question 5 (Multiplication)
+    {ending}
+    """
+  adaptive = """
+    2027-01-07  service  sends question 1 (Division)
+    2027-01-14  service  sends question 2 (Multiplication)
+    2027-01-21  service  sends question 3 (Division)
+    2027-01-28  service  sends question 4 (Multiplication)
+    2027-02-04  service  sends question 5 (Division)
+    {ending}
+    """
+  options = "--exam 2027-02-08 --allowance 10 --remind-after never {silent}"
+  expect_diaries(four_topics, options, 1, [fixed, boxes, adaptive])
+}

@@ -15,7 +15,7 @@ data Conditions {
   access: Percent,
   late: Percent,
   overlooked: Percent,
-  remind_after: Small,
+  remind_after: Small?,
   move_on_after: Small,
   seed: Int,
 }
@@ -175,6 +175,14 @@ test "every schedule gets the same pupil, and none leaves the pupil worse off" (
   // The margin is for rounding, since practice splits one fall of the curve into two.
   expect 0.0 <= left_alone.exam_recall() <= texted.exam_recall() + 1e-12
   expect texted.exam_recall() <= 1.0
+}
+
+test "a reminder wait that isn't less than the move-on wait is the same as never" (
+  conditions: Conditions,
+) {
+  too_long = Conditions { ..conditions, remind_after: each(conditions.move_on_after, 9) }.setup()
+  no_reminders = Conditions { ..conditions, remind_after: none }.setup()
+  expect run(too_long, conditions.kind, 1).events == run(no_reminders, conditions.kind, 1).events
 }
 
 test "texts do nothing for a pupil who never has the phone" (conditions: Conditions) {

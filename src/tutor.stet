@@ -9,7 +9,12 @@ pub type Choices = Int where it >= 2, "must be at least 2"
 pub type Wait = Int where it >= 1, "must be at least 1 day"
 
 // The rules that every schedule works under. Both waits are counted from the day of the question.
-pub data Service { allowance: Allowance, choices: Choices, remind_after: Wait, move_on_after: Wait }
+pub data Service {
+  allowance: Allowance,
+  choices: Choices,
+  remind_after: Wait?,  // It's none if reminders never go.
+  move_on_after: Wait,
+}
 
 // A question or a reminder is only worth sending if its feedback can be paid for too.
 const texts_per_exchange = 2
@@ -144,7 +149,8 @@ pub fn Tutor.prompt(edit self) {
   if @outbox.room_today(@today, @course.days) < texts_per_exchange { return }
 
   if @awaited() is some(awaited) {
-    if not awaited.is_reminded and @today - awaited.question.asked_on >= @service.remind_after {
+    wait = @service.remind_after else return
+    if not awaited.is_reminded and @today - awaited.question.asked_on >= wait {
       @outbox.send(:reminder(awaited.question))
       @newest = Newest { ..awaited, is_reminded: true }
     }

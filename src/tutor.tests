@@ -54,6 +54,11 @@ test "there's no reminder if the tutor moves on first" {
   expect texts(course, Service { ..ample, move_on_after: 3 }, []) == ["0: Q0", "3: Q1", "6: Q2"]
 }
 
+test "there's no reminder if the service never sends them" {
+  expect texts(course_of("A,,5,\nB,,5,\n", days: 15), Service { ..ample, remind_after: none }, [])
+    == ["0: Q0", "7: Q1", "14: Q0"]
+}
+
 test "the allowance is spread over the term" {
   expect texts(course_of("A,,5,\n", days: 6), Service { ..ample, allowance: 4 }, [0, 1, 2, 3, 4, 5])
     == ["1: Q0 F0", "4: Q0 F0"]
