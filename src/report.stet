@@ -82,6 +82,6 @@ fn row(outcome: Outcome, pupils: Int) -> List<Text> {
 fn mean(total: Int, pupils: Int) -> Text { (F64(total) / F64(pupils)).to_fixed(1) }
 
 // Rounding first stops a lead that's 0 but for rounding from printing as -0.0.
-fn points(share: F64) -> Text { (100.0 * share).round_to(1).to_fixed(1) }
+pub fn points(share: F64) -> Text { (100.0 * share).round_to(1).to_fixed(1) }
 
 pub fn percent(share: F64) -> Text { "{points(share)}%" }

@@ -1,0 +1,100 @@
+// Tries whole plans on the same pupils, and works out what each costs and how much is recalled.
+import ./comparison { Comparison, Group, PupilCount }
+import ./outbox { Allowance }
+import ./report
+import ./sample { Sample }
+import ./schedule { Kind }
+import ./term { Setup }
+import ./tutor { Choices, Service, Wait }
+
+pub type Shillings = Decimal(2)
+pub type Price = Shillings where 0.01 <= it <= 1_000_000
+
+// A percentage as it's printed. Plans are only ever compared by their printed figures.
+pub type Points = Decimal(1)
+
+pub type Plan = no_texts | texts(kind: Kind, service: Service)
+
+// A group that's too small has no margin.
+pub data Recall { mean: Points, margin: Points? }
+
+pub data Figures { cost: Shillings, everyone: Recall, least_access: Recall }
+pub data Row { plan: Plan, figures: Figures }
+
+// `baseline` is any one service's comparison, for what they all share: who is in each group.
+pub data Table { baseline: Comparison, rows: List<Row> }
+
+// Every combination once, in the order that settles a tie in cost.
+pub fn services(
+  allowances: [Allowance],
+  reminder_waits: [Wait?],
+  move_on_waits: [Wait],
+  choices: Choices,
+) -> List<Service> {
+  var found = Set<Service>()
+  for allowance in allowances {
+    for move_on_after in move_on_waits {
+      for wait in reminder_waits {
+        remind_after = if wait is some(days) and days < move_on_after { wait } else { none }
+        found.add(Service { allowance, choices, remind_after, move_on_after })
+      }
+    }
+  }
+
+  // Any reminder wait that's left is less than the move-on wait, so this puts `never` last.
+  found.keys().sorted_by(service => {
+    (service.allowance, service.move_on_after, service.remind_after else service.move_on_after)
+  })
+}
+
+// Tries the setup's pupils with no texts, and with each schedule under each of these services.
+pub fn tabulate(setup: Setup, services: [Service], pupils: PupilCount, price: Price) -> Table {
+  require not services.is_empty()
+
+  // Each service gets a whole comparison of its own, just as it does in the report. Adding the
+  // pupils up in any other way could round differently.
+  baseline = comparison.compare(Setup { ..setup, service: services[0] }, pupils)
+  var rows = [row_without_texts(baseline)] + rows_of(baseline, services[0], price)
+  for service in services[1..] {
+    rows.append(rows_of(comparison.compare(Setup { ..setup, service }, pupils), service, price))
+  }
+
+  Table { baseline, rows: rows.sorted_by(row => row.figures.cost) }
+}
+
+fn row_without_texts(tried: Comparison) -> Row {
+  Row {
+    plan: :no_texts,
+    figures: Figures {
+      cost: 0,
+      everyone: as_printed(tried.everyone.recall_without_texts),
+      least_access: as_printed(tried.least_access.recall_without_texts),
+    },
+  }
+}
+
+fn rows_of(tried: Comparison, service: Service, price: Price) -> List<Row> {
+  Kind.all.map(kind => Row {
+    plan: :texts(kind, service),
+    figures: Figures {
+      cost: mean_cost(tried.everyone, kind, price),
+      everyone: as_printed(tried.everyone.outcomes[Int(kind)].recall),
+      least_access: as_printed(tried.least_access.outcomes[Int(kind)].recall),
+    },
+  })
+}
+
+fn mean_cost(group: Group, kind: Kind, price: Shillings) -> Shillings {
+  traffic = group.outcomes[Int(kind)].traffic
+  texts = traffic.questions + traffic.feedback + traffic.reminders
+  price.mul_div(texts, group.pupils, :ceiling) else panic("a pupil's texts fit in memory")
+}
+
+fn as_printed(recall: Sample) -> Recall {
+  Recall { mean: points(recall.mean), margin: recall.margin().map(margin => points(margin)) }
+}
+
+// Reading back the report's own text means that the two can't round differently.
+fn points(share: F64) -> Points {
+  Points.read(report.points(share)) else panic("a share prints as a number with one decimal")
+}

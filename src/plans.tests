@@ -1,0 +1,78 @@
+import ./samples { course_of, usual_setup }
+
+type Small = Int where 1 <= it <= 4
+
+fn short_term() -> Setup {
+  usual_setup(course_of("A,,9,\nB,A,4,\nC,,6,\n", days: 12), 15)
+}
+
+test "each combination is listed once and in order, however the lists are written" (
+  allowances: [Small; 3],
+  reminder_waits: [Small?; 3],
+  move_on_waits: [Small; 3],
+) {
+  var expected = List<Service>()
+  for allowance in 1..=4 {
+    for move_on_after in 1..=4 {
+      if not allowances.has(allowance) or not move_on_waits.has(move_on_after) { continue }
+      silent = Service { allowance, choices: 5, remind_after: none, move_on_after }
+      for days in 1..move_on_after {
+        if reminder_waits.has(days) { expected.push(Service { ..silent, remind_after: days }) }
+      }
+
+      if reminder_waits.any(wait => (wait else 99) >= move_on_after) { expected.push(silent) }
+    }
+  }
+
+  expect services(
+    allowances.map(allowance => Allowance(allowance)),
+    reminder_waits.map(wait => wait.map(days => Wait(days))),
+    move_on_waits.map(days => Wait(days)),
+    5,
+  ) == expected
+}
+
+test "each plan's recall is the report's, whichever other plans are listed" {
+  setup = short_term()
+  listed = services([6, 15], [1, none], [2, 7], 4)[each(0, 3, 7)..]
+  rows = tabulate(setup, listed, 5, 1).rows
+  expect rows.size == 1 + 3 * listed.size
+  for row in rows {
+    (name, service) = match row.plan {
+      :no_texts => ("no texts", setup.service)
+      :texts(kind, service) => (kind.name, service)
+    }
+
+    alone = Setup { ..setup, service }
+    reported = report.render(alone, comparison.compare(alone, 5))
+      .lines()
+      .filter_map(line => line.strip_prefix(name))
+      .map(rest => "{rest.trim().cut(' ').0}")
+    expect reported == ["{row.figures.everyone.mean}%", "{row.figures.least_access.mean}%"]
+  }
+}
+
+test "a cost is the least whole number of cents that pays for every text sent" (price: Price) {
+  setup = short_term()
+  for row in tabulate(setup, services([15], [3], [7], 4), 7, price).rows {
+    texts = match row.plan {
+      :no_texts => 0
+      :texts(kind, _) => List
+        .filled_by(7, at => term.run(setup, kind, at + 1))
+        .sum(run => run.tutor.outbox.sent.size)
+    }
+
+    expect (row.figures.cost - 0.01) * 7 < price * texts <= row.figures.cost * 7
+  }
+}
+
+test "among equal costs, no texts is first, and then each service's schedules in turn" {
+  // One text is too few for a question and its feedback, so all of these are free.
+  listed = services([1, 0], [none, 1], [3, 2], 4)
+  var expected: List<Plan> = [:no_texts]
+  for service in listed {
+    for kind in [Kind.fixed, Kind.boxes, Kind.adaptive] { expected.push(:texts(kind, service)) }
+  }
+
+  expect tabulate(short_term(), listed, 2, 1).rows.map(row => row.plan) == expected
+}
