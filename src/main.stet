@@ -1,4 +1,4 @@
-// The command: reads the options and the topics, and prints the report.
+// The command: reads the options and the topics, and prints the report or the table of plans.
 import cli
 import csv
 import io
@@ -8,26 +8,30 @@ import ./arguments
 import ./comparison { PupilCount }
 import ./course
 import ./diary
-import ./outbox { Allowance }
+import ./plan_report
+import ./plans
 import ./pupil { Percent, Population, Speed }
 import ./report
 import ./schedule { Kind }
 import ./term { Setup }
-import ./tutor { Choices, Service, Wait }
+import ./tutor { Choices, Service }
 
 // The same command always prints the same report, since all the luck comes from --seed.
 claim never uses Random
 claim never uses Clock
 
 // Simulates a term of practice questions by text message, and compares review schedules.
+//
+// To compare whole plans by cost and recall, give --allowance, --remind-after or --move-on-after a
+// list, such as 60,90,120. That prints a table of every combination in place of the report.
 data Options {
   topics: cli.File,  // a CSV file with the columns topic, prerequisites, half_life_days, taught_on
   start: time.Date,  // the first day of term
   exam: time.Date,  // the day of the exam
-  allowance: Allowance,  // the most texts a pupil is sent in the term, with feedback and reminders
+  allowance: Text,  // the most texts a pupil is sent in the term, with feedback and reminders
   choices: Choices = 4,  // the choices in each question, which set the chance of a lucky guess
   remind_after: Text = "3",  // days from an unanswered question to its reminder, or never
-  move_on_after: Wait = 7,  // days from an unanswered question to the next question
+  move_on_after: Text = "7",  // days from an unanswered question to the next question
   pupils: PupilCount = 1000,  // how many pupils to invent
   least_access: Percent = 10,  // the lowest share of evenings with a phone that a pupil can expect
   most_access: Percent = 90,  // the highest such share
@@ -44,9 +48,9 @@ Options is cli.Cli {
   topics as "TOPICS"
   start as "--start DATE"
   exam as "--exam DATE"
-  allowance as "--allowance TEXTS"
-  remind_after as "--remind-after DAYS"
-  move_on_after as "--move-on-after DAYS"
+  allowance as "--allowance TEXTS,..."
+  remind_after as "--remind-after DAYS,..."
+  move_on_after as "--move-on-after DAYS,..."
   least_access as "--least-access PERCENT"
   most_access as "--most-access PERCENT"
   late as "--late PERCENT"
@@ -55,13 +59,40 @@ Options is cli.Cli {
   diary as "--diary PUPIL"
 }
 
-fn read_service(options: Options) -> Service {
-  Service {
-    allowance: options.allowance,
-    choices: options.choices,
-    remind_after: arguments.reminder_wait(options.remind_after),
-    move_on_after: options.move_on_after,
+// What the options ask for. The report and the diary are of the only service that's listed.
+data Request { services: List<Service>, output: Output }
+type Output = report | diary(pupil: PupilCount) | plans
+
+fn read_request(options: Options) -> Request {
+  Request {
+    services: plans.services(
+      arguments.allowances(options.allowance),
+      arguments.reminder_waits(options.remind_after),
+      arguments.move_on_waits(options.move_on_after),
+      options.choices,
+    ),
+    output: read_output(options),
   }
+}
+
+fn read_output(options: Options) -> Output {
+  cause = asks_for_plans(options) else {
+    return if options.diary is some(pupil) { :diary(pupil) } else { :report }
+  }
+
+  if options.diary is not none {
+    fail cli.invalid("practice", "--diary can't be used with {cause}")
+  }
+
+  :plans
+}
+
+// Names the first option that asks for the table of plans, if any does.
+fn asks_for_plans(options: Options) -> Literal? {
+  if arguments.is_list(options.allowance) { return "a list for --allowance" }
+  if arguments.is_list(options.remind_after) { return "a list for --remind-after" }
+  if arguments.is_list(options.move_on_after) { return "a list for --move-on-after" }
+  none
 }
 
 fn read_setup(options: Options, service: Service) -> Setup {
@@ -85,9 +116,9 @@ fn report_error(exit_code: u8, message: Str) -> u8 {
 
 fn main() -> u8 {
   options = cli.read<Options>("practice") catch e { return cli.report(e) }
-  service = read_service(options) catch e { return cli.report(e) }
+  request = read_request(options) catch e { return cli.report(e) }
   file = options.topics.text()
-  setup = read_setup(options, service) catch e {
+  setup = read_setup(options, request.services[0]) catch e {
     return match e {
       io.Error(problem) => report_error(2, "{problem.unquoted()}")
       csv.ParseError(problem) => report_error(1, "{file}: {problem}")
@@ -96,10 +127,16 @@ fn main() -> u8 {
     }
   }
 
-  output = if options.diary is some(number) {
-    Kind.all.map(kind => diary.render(setup, kind, number)).join("\n")
-  } else {
-    report.render(setup, comparison.compare(setup, options.pupils))
+  output = match request.output {
+    :report => report.render(setup, comparison.compare(setup, options.pupils))
+    :diary(number) => Kind.all.map(kind => diary.render(setup, kind, number)).join("\n")
+    :plans => {
+      plan_report.render(
+        setup.course,
+        1,
+        plans.tabulate(setup, request.services, options.pupils, 1),
+      )
+    }
   }
 
   io.write_stdout(output) catch e { return report_error(3, "the output is incomplete: {e}") }

@@ -356,3 +356,120 @@ test "--remind-after never sends no reminders" with scenarios {
   options = "--exam 2027-02-08 --allowance 10 --remind-after never {silent}"
   expect_diaries(four_topics, options, 1, [fixed, boxes, adaptive])
 }
+
+const plans_legend = """
+  Cost is the mean for a pupil, and the percentages are expected exam recall. A plan is unbeaten
+  unless another is better in cost or in either recall, and worse in none. A ± is a 95% margin for
+  the luck of the draw. It doesn't cover wrong assumptions: these pupils are invented.
+  """
+
+fn run_four_topics(options: Str) -> CommandResult {
+  write_file("t.csv", header + four_topics)
+  run_command("t.csv --start 2027-01-04 --exam 2027-02-08 {options}")
+}
+
+// `shown` is all that comes before the legend.
+fn expect_plans(options: Str, shown: Str) {
+  with_tool(() => {
+    expect run_four_topics(options) == CommandResult { stdout: "{shown}\n\n{plans_legend}\n" }
+  })
+}
+
+test "lists print a row for each plan, and waits that come to the same share one" with scenarios {
+  shown = """
+    4 topics, 35 days from 2027-01-04 to the exam on 2027-02-08, at 1.00 a text
+
+    Everyone: 120 pupils (16.7 phone evenings on average)
+    Least phone access: 33 pupils, with the phone on at most 9 evenings (5.6 phone evenings on average)
+    Schedule  Allowance  Remind  Move on   Cost     Everyone  Least access  Unbeaten
+    no texts          -       -        -   0.00  12.9% ± 1.1   14.6% ± 2.5       yes
+    adaptive         20   never        7  17.27  67.1% ± 3.1   61.4% ± 7.3       yes
+    fixed            20   never        7  17.33  63.6% ± 3.0   57.2% ± 6.7        no
+    boxes            20   never        7  17.40  65.4% ± 3.0   59.5% ± 6.6        no
+    adaptive         20       3        7  18.61  67.0% ± 2.8   58.6% ± 6.3        no
+    fixed            20       3        7  18.63  65.6% ± 2.7   59.2% ± 5.9        no
+    boxes            20       3        7  18.74  64.2% ± 2.6   57.3% ± 5.4        no
+    boxes            20   never        2  18.94  67.0% ± 2.5   64.8% ± 5.9       yes
+    fixed            20   never        2  19.14  67.0% ± 2.5   65.8% ± 6.1       yes
+    adaptive         20   never        2  19.14  69.0% ± 2.7   65.4% ± 6.8       yes
+    """
+  options = "--allowance 20 --remind-after never,3,9,3 --move-on-after 7,2 --pupils 120 --seed 24"
+  expect_plans(options, shown)
+}
+
+const list_options = ["--allowance", "--remind-after", "--move-on-after"]
+
+test "a comma in any of the three prints the table, even for one plan of each schedule"
+    with scenarios {
+  option = each(list_options)
+  with_tool(() => {
+    lines =
+      run_four_topics("--allowance 20 --pupils 2 {option} 5,5").stdout.lines().map(line => "{line}")
+    expect lines[0].ends_with("at 1.00 a text")
+    expect lines.count(line => line.ends_with(" yes") or line.ends_with(" no")) == 4
+  })
+}
+
+test "the other options apply to every plan" with scenarios {
+  others = "--choices 2 --least-access 30 --most-access 50 --late 70 --overlooked 40 "
+    + "--forgetting 60 --seed 8 --pupils 6"
+  with_tool(() => {
+    rows = run_four_topics("--allowance 12,30 {others}").stdout
+    for allowance in ["12", "30"] {
+      reported = run_four_topics("--allowance {allowance} {others}").stdout
+      recalls = reported.lines()
+        .filter(line => line.starts_with("adaptive"))
+        .map(line => line.words().list()[1])
+      expect rows.lines().map(line => line.words().list()).any(cells => {
+        cells.starts_with(["adaptive", allowance]) and cells[5..7] == recalls
+      })
+    }
+  })
+}
+
+test "a list with an empty value, a leading zero or a wrong value is refused" with scenarios {
+  option = each(list_options)
+  with_tool(() => {
+    for list in [",", "5,", ",5", "5,,6"] {
+      expect_options_refused("{usual} {option} {list}", "{option} has an empty value")
+    }
+
+    for list in ["1,000", "05,6", "5,+06", "5,-00"] {
+      expect_options_refused("{usual} {option} {list}", "{option} has a leading zero")
+    }
+
+    for list in ["5,-1", "5,x", "5,1.5", "5,Never", "5,9223372036854775808"] {
+      expect_options_refused("{usual} {option} {list}", option)
+    }
+  })
+}
+
+test "only an allowance can be 0, and only a reminder wait can be never" with scenarios {
+  with_tool(() => {
+    expect_options_refused("{usual} --remind-after 5,0", "--remind-after: must be at least 1 day")
+    expect_options_refused("{usual} --move-on-after 5,0", "--move-on-after: must be at least 1 day")
+    for value in ["never", "5,never"] {
+      expect_options_refused("{usual} --allowance {value}", "--allowance")
+      expect_options_refused("{usual} --move-on-after {value}", "--move-on-after")
+    }
+  })
+}
+
+test "a value on its own may still have a leading zero or a sign" with scenarios {
+  with_tool(() => {
+    plain = run_four_topics("--pupils 2 --allowance 20 --remind-after 2 --move-on-after 5")
+    expect plain.exit_code == 0
+    expect run_four_topics("--pupils 2 --allowance 020 --remind-after +02 --move-on-after 005")
+      == plain
+  })
+}
+
+test "the table is refused with --diary" with scenarios {
+  option = each(list_options)
+  with_tool(() => {
+    expect_options_refused(
+      "{usual} {option} 20,40 --diary 1",
+      "--diary can't be used with a list for {option}",
+    )
+  })
+}

@@ -98,3 +98,18 @@ fn as_printed(recall: Sample) -> Recall {
 fn points(share: F64) -> Points {
   Points.read(report.points(share)) else panic("a share prints as a number with one decimal")
 }
+
+pub fn is_unbeaten(figures: Figures, rows: [Row]) -> Bool {
+  not rows.any(other => beats(other.figures, figures))
+}
+
+// Margins don't count here.
+fn beats(one: Figures, other: Figures) -> Bool {
+  is_no_worse(one, other) and not is_no_worse(other, one)
+}
+
+fn is_no_worse(one: Figures, other: Figures) -> Bool {
+  one.cost <= other.cost
+    and one.everyone.mean >= other.everyone.mean
+    and one.least_access.mean >= other.least_access.mean
+}

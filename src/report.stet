@@ -1,18 +1,16 @@
 // Lays out a comparison for the staff to read.
 import unicode
 import ./comparison { Comparison, Group, Outcome }
+import ./course { Course }
 import ./schedule { Kind }
 import ./term { Setup }
 
 pub fn render(setup: Setup, comparison: Comparison) -> Text {
   Comparison { everyone, least_access } = comparison
-  least_title = "Least phone access: {least_access.pupils.with_noun("pupil")}, "
-    + "with the phone on at most {least_access.most_evenings.with_noun("evening")}"
-
   [
-    heading(setup),
-    section("Everyone: {everyone.pupils.with_noun("pupil")}", everyone),
-    section(least_title, least_access),
+    "{term_summary(setup.course)}, at most {setup.service.allowance.with_noun("text")} a pupil\n",
+    section(everyone_title(everyone), everyone),
+    section(least_access_title(least_access), least_access),
     legend,
   ].join("\n")
 }
@@ -25,11 +23,20 @@ const legend: Text = """
 
   """
 
-fn heading(setup: Setup) -> Text {
-  course = setup.course
+pub fn term_summary(course: Course) -> Text {
   "{course.topics.size.with_noun("topic")}, {course.days.with_noun("day")} from {course.start} "
-    + "to the exam on {course.date(course.days)}, "
-    + "at most {setup.service.allowance.with_noun("text")} a pupil\n"
+    + "to the exam on {course.date(course.days)}"
+}
+
+pub fn everyone_title(group: Group) -> Text { "Everyone: {group.pupils.with_noun("pupil")}" }
+
+pub fn least_access_title(group: Group) -> Text {
+  "Least phone access: {group.pupils.with_noun("pupil")}, "
+    + "with the phone on at most {group.most_evenings.with_noun("evening")}"
+}
+
+pub fn group_heading(title: Str, group: Group) -> Text {
+  "{title} ({mean(group.phone_evenings, group.pupils)} phone evenings on average)\n"
 }
 
 const columns: List<Text> = [
@@ -40,11 +47,14 @@ fn section(title: Str, group: Group) -> Text {
   var rows: List<List<Text>> = [columns, ["no texts", percent(group.recall_without_texts.mean)]]
   for outcome in group.outcomes { rows.push(row(outcome, group.pupils)) }
 
+  group_heading(title, group) + format_figures(rows) + "{verdict(group.outcomes)}\n"
+}
+
+// The first row names the columns. Every column but the first is aligned to the right.
+pub fn format_figures(rows: [List<Text>]) -> Text {
   alignments =
-    List<unicode.Align>.filled_by(columns.size, at => if at == 0 { :left } else { :right })
-  "{title} ({mean(group.phone_evenings, group.pupils)} phone evenings on average)\n"
-    + unicode.format_table(rows, alignments)
-    + "{verdict(group.outcomes)}\n"
+    List<unicode.Align>.filled_by(rows[0].size, at => if at == 0 { :left } else { :right })
+  unicode.format_table(rows, alignments)
 }
 
 // A smaller lead than this prints as 0.0 points.

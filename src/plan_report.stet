@@ -1,0 +1,48 @@
+// Lays out the table of plans for the staff to read.
+import ./comparison { Comparison }
+import ./course { Course }
+import ./plans { Plan, Price, Recall, Row, Table }
+import ./report
+import ./tutor { Service }
+
+pub fn render(course: Course, price: Price, tried: Table) -> Text {
+  Comparison { everyone, least_access } = tried.baseline
+  "{report.term_summary(course)}, at {price} a text\n\n"
+    + report.group_heading(report.everyone_title(everyone), everyone)
+    + report.group_heading(report.least_access_title(least_access), least_access)
+    + report.format_figures([columns] + tried.rows.map(row => cells(row, tried.rows)))
+    + "\n{legend}"
+}
+
+const legend: Text = """
+  Cost is the mean for a pupil, and the percentages are expected exam recall. A plan is unbeaten
+  unless another is better in cost or in either recall, and worse in none. A ± is a 95% margin for
+  the luck of the draw. It doesn't cover wrong assumptions: these pupils are invented.
+
+  """
+
+const columns: List<Text> = [
+  "Schedule", "Allowance", "Remind", "Move on", "Cost", "Everyone", "Least access", "Unbeaten",
+]
+
+fn cells(row: Row, rows: [Row]) -> List<Text> {
+  settings(row.plan) + [
+    "{row.figures.cost}",
+    with_margin(row.figures.everyone),
+    with_margin(row.figures.least_access),
+    if plans.is_unbeaten(row.figures, rows) { "yes" } else { "no" },
+  ]
+}
+
+fn settings(plan: Plan) -> List<Text> {
+  :texts(kind, service) = plan else return ["no texts", "-", "-", "-"]
+  [kind.name, "{service.allowance}", reminder_wait(service), "{service.move_on_after}"]
+}
+
+fn reminder_wait(service: Service) -> Text {
+  if service.remind_after is some(days) { "{days}" } else { "never" }
+}
+
+fn with_margin(recall: Recall) -> Text {
+  if recall.margin is some(margin) { "{recall.mean}% ± {margin}" } else { "{recall.mean}%" }
+}
