@@ -70,7 +70,7 @@ None. The owner has settled these:
 - A comma makes a list, even of one value twice. A list is refused if a value is empty or has a
   needless leading zero, with or without a sign. A value on its own, such as `060`, may have one.
 - `--price` is 0.01 to 1000000 and `--budget` is 0 to 1000000, each with at most two decimals.
-  `--target` is a whole number from 0 to 100.
+  So `1.000` is refused, and so is an exponent. `--target` is a whole number from 0 to 100.
 - A list, `--price`, `--budget` or `--target` is refused with `--diary`, and the message names both.
 - Plans go by cost, cheapest first. Among equals, no texts is first, and the rest go by allowance,
   move-on wait, reminder wait (`never` last), and then fixed, boxes, adaptive.

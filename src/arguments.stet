@@ -1,6 +1,7 @@
 // Reads the options whose values are more than a plain number.
 import cli
 import ./outbox { Allowance }
+import ./plans { Price, Shillings }
 import ./tutor { Wait }
 
 // Each number is handed back to std/cli as a command line of its own, so that it's checked, and its
@@ -55,4 +56,16 @@ fn values(option: Literal, text: Str) -> List<Str> {
 fn has_leading_zero(value: Str) -> Bool {
   digits = value.trim_prefix("+").trim_prefix("-")
   digits.size > 1 and digits.starts_with("0")
+}
+
+pub fn price(text: Str) -> Price {
+  Price.of(shillings("--price", text))
+    else fail cli.invalid("practice", "--price must be 0.01 to 1000000")
+}
+
+// `Shillings.read` would also take 1e3, and 1.000, which may have been meant as a thousand.
+fn shillings(option: Literal, text: Str) -> Shillings {
+  is_plain = (text.cut('.').1 else "").size <= 2 and not text.lower_ascii().has('e')
+  if is_plain and Shillings.read(text) is some(amount) { return amount }
+  fail cli.invalid("practice", "{option} has to be a number with at most two decimals")
 }

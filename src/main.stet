@@ -9,7 +9,7 @@ import ./comparison { PupilCount }
 import ./course
 import ./diary
 import ./plan_report
-import ./plans
+import ./plans { Price }
 import ./pupil { Percent, Population, Speed }
 import ./report
 import ./schedule { Kind }
@@ -23,7 +23,8 @@ claim never uses Clock
 // Simulates a term of practice questions by text message, and compares review schedules.
 //
 // To compare whole plans by cost and recall, give --allowance, --remind-after or --move-on-after a
-// list, such as 60,90,120. That prints a table of every combination in place of the report.
+// list, such as 60,90,120. That prints a table of every combination in place of the report. So
+// does --price.
 data Options {
   topics: cli.File,  // a CSV file with the columns topic, prerequisites, half_life_days, taught_on
   start: time.Date,  // the first day of term
@@ -32,6 +33,7 @@ data Options {
   choices: Choices = 4,  // the choices in each question, which set the chance of a lucky guess
   remind_after: Text = "3",  // days from an unanswered question to its reminder, or never
   move_on_after: Text = "7",  // days from an unanswered question to the next question
+  price: Text?,  // the cost of one text (0.01 to 1000000) (1 by default)
   pupils: PupilCount = 1000,  // how many pupils to invent
   least_access: Percent = 10,  // the lowest share of evenings with a phone that a pupil can expect
   most_access: Percent = 90,  // the highest such share
@@ -51,6 +53,7 @@ Options is cli.Cli {
   allowance as "--allowance TEXTS,..."
   remind_after as "--remind-after DAYS,..."
   move_on_after as "--move-on-after DAYS,..."
+  price as "--price SHILLINGS"
   least_access as "--least-access PERCENT"
   most_access as "--most-access PERCENT"
   late as "--late PERCENT"
@@ -61,7 +64,7 @@ Options is cli.Cli {
 
 // What the options ask for. The report and the diary are of the only service that's listed.
 data Request { services: List<Service>, output: Output }
-type Output = report | diary(pupil: PupilCount) | plans
+type Output = report | diary(pupil: PupilCount) | plans(Price)
 
 fn read_request(options: Options) -> Request {
   Request {
@@ -84,7 +87,7 @@ fn read_output(options: Options) -> Output {
     fail cli.invalid("practice", "--diary can't be used with {cause}")
   }
 
-  :plans
+  :plans(arguments.price(options.price else "1"))
 }
 
 // Names the first option that asks for the table of plans, if any does.
@@ -92,6 +95,7 @@ fn asks_for_plans(options: Options) -> Literal? {
   if arguments.is_list(options.allowance) { return "a list for --allowance" }
   if arguments.is_list(options.remind_after) { return "a list for --remind-after" }
   if arguments.is_list(options.move_on_after) { return "a list for --move-on-after" }
+  if options.price is not none { return "--price" }
   none
 }
 
@@ -130,12 +134,9 @@ fn main() -> u8 {
   output = match request.output {
     :report => report.render(setup, comparison.compare(setup, options.pupils))
     :diary(number) => Kind.all.map(kind => diary.render(setup, kind, number)).join("\n")
-    :plans => {
-      plan_report.render(
-        setup.course,
-        1,
-        plans.tabulate(setup, request.services, options.pupils, 1),
-      )
+    :plans(price) => {
+      tried = plans.tabulate(setup, request.services, options.pupils, price)
+      plan_report.render(setup.course, price, tried)
     }
   }
 

@@ -473,3 +473,28 @@ test "the table is refused with --diary" with scenarios {
     )
   })
 }
+
+test "--price prints the table by itself, even at its default" with scenarios {
+  with_tool(() => {
+    listed = run_four_topics("--pupils 2 --allowance 20,20")
+    expect run_four_topics("--pupils 2 --allowance 020 --price 1") == listed
+    expect_options_refused("{usual} --price 1 --diary 1", "--diary can't be used with --price")
+  })
+}
+
+test "a price is 0.01 to 1000000, with at most two decimals" with scenarios {
+  with_tool(() => {
+    for (price, shown) in [("0.01", "0.01"), ("0.8", "0.80"), ("1000000", "1000000.00")] {
+      result = run_four_topics("--pupils 1 --allowance 20 --price {price}")
+      expect result.stdout.lines()[0].ends_with(", at {shown} a text")
+    }
+
+    for price in ["0", "0.00", "-1", "1000000.01"] {
+      expect_options_refused("{usual} --price {price}", "--price must be 0.01 to 1000000")
+    }
+
+    for price in ["", ".", "0.005", "1.000", "1,000", "1e2", "1E2", "free"] {
+      expect_options_refused("{usual} --price={price}", "--price has to be a number")
+    }
+  })
+}
