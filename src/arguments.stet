@@ -1,5 +1,6 @@
 // Reads the options whose values are more than a plain number.
 import cli
+import ./advice { Budget }
 import ./outbox { Allowance }
 import ./plans { Price, Shillings }
 import ./tutor { Wait }
@@ -61,6 +62,11 @@ fn has_leading_zero(value: Str) -> Bool {
 pub fn price(text: Str) -> Price {
   Price.of(shillings("--price", text))
     else fail cli.invalid("practice", "--price must be 0.01 to 1000000")
+}
+
+pub fn budget(text: Str) -> Budget {
+  Budget.of(shillings("--budget", text))
+    else fail cli.invalid("practice", "--budget must be 0 to 1000000")
 }
 
 // `Shillings.read` would also take 1e3, and 1.000, which may have been meant as a thousand.

@@ -4,6 +4,7 @@ import csv
 import io
 import system
 import time
+import ./advice { Goal }
 import ./arguments
 import ./comparison { PupilCount }
 import ./course
@@ -23,17 +24,20 @@ claim never uses Clock
 // Simulates a term of practice questions by text message, and compares review schedules.
 //
 // To compare whole plans by cost and recall, give --allowance, --remind-after or --move-on-after a
-// list, such as 60,90,120. That prints a table of every combination in place of the report. So
-// does --price.
+// list, such as 60,90,120. That prints a table of every combination in place of the report. So do
+// --price, --budget and --target, and the last two also recommend a plan. None goes with --diary.
 data Options {
   topics: cli.File,  // a CSV file with the columns topic, prerequisites, half_life_days, taught_on
   start: time.Date,  // the first day of term
-  exam: time.Date,  // the day of the exam
-  allowance: Text,  // the most texts a pupil is sent in the term, with feedback and reminders
+  exam: time.Date,   // the day of the exam
+  // the most texts a pupil is sent in the term, with feedback and reminders (at least 0)
+  allowance: Text,
   choices: Choices = 4,  // the choices in each question, which set the chance of a lucky guess
   remind_after: Text = "3",  // days from an unanswered question to its reminder, or never
   move_on_after: Text = "7",  // days from an unanswered question to the next question
   price: Text?,  // the cost of one text (0.01 to 1000000) (1 by default)
+  budget: Text?,  // the most that a pupil may cost on average (0 to 1000000)
+  target: Percent?,  // the exam recall wanted, for everyone and for those with the least access
   pupils: PupilCount = 1000,  // how many pupils to invent
   least_access: Percent = 10,  // the lowest share of evenings with a phone that a pupil can expect
   most_access: Percent = 90,  // the highest such share
@@ -54,6 +58,8 @@ Options is cli.Cli {
   remind_after as "--remind-after DAYS,..."
   move_on_after as "--move-on-after DAYS,..."
   price as "--price SHILLINGS"
+  budget as "--budget SHILLINGS"
+  target as "--target PERCENT"
   least_access as "--least-access PERCENT"
   most_access as "--most-access PERCENT"
   late as "--late PERCENT"
@@ -64,7 +70,7 @@ Options is cli.Cli {
 
 // What the options ask for. The report and the diary are of the only service that's listed.
 data Request { services: List<Service>, output: Output }
-type Output = report | diary(pupil: PupilCount) | plans(Price)
+type Output = report | diary(pupil: PupilCount) | plans(Price, Goal)
 
 fn read_request(options: Options) -> Request {
   Request {
@@ -87,7 +93,8 @@ fn read_output(options: Options) -> Output {
     fail cli.invalid("practice", "--diary can't be used with {cause}")
   }
 
-  :plans(arguments.price(options.price else "1"))
+  budget = options.budget.map(text => arguments.budget(text))
+  :plans(arguments.price(options.price else "1"), Goal { budget, target: options.target })
 }
 
 // Names the first option that asks for the table of plans, if any does.
@@ -96,6 +103,8 @@ fn asks_for_plans(options: Options) -> Literal? {
   if arguments.is_list(options.remind_after) { return "a list for --remind-after" }
   if arguments.is_list(options.move_on_after) { return "a list for --move-on-after" }
   if options.price is not none { return "--price" }
+  if options.budget is not none { return "--budget" }
+  if options.target is not none { return "--target" }
   none
 }
 
@@ -134,9 +143,9 @@ fn main() -> u8 {
   output = match request.output {
     :report => report.render(setup, comparison.compare(setup, options.pupils))
     :diary(number) => Kind.all.map(kind => diary.render(setup, kind, number)).join("\n")
-    :plans(price) => {
+    :plans(price, goal) => {
       tried = plans.tabulate(setup, request.services, options.pupils, price)
-      plan_report.render(setup.course, price, tried)
+      plan_report.render(setup.course, price, tried, goal)
     }
   }
 

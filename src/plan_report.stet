@@ -1,16 +1,18 @@
 // Lays out the table of plans for the staff to read.
+import ./advice { Goal }
 import ./comparison { Comparison }
 import ./course { Course }
 import ./plans { Plan, Price, Recall, Row, Table }
 import ./report
 import ./tutor { Service }
 
-pub fn render(course: Course, price: Price, tried: Table) -> Text {
+pub fn render(course: Course, price: Price, tried: Table, goal: Goal) -> Text {
   Comparison { everyone, least_access } = tried.baseline
   "{report.term_summary(course)}, at {price} a text\n\n"
     + report.group_heading(report.everyone_title(everyone), everyone)
     + report.group_heading(report.least_access_title(least_access), least_access)
     + report.format_figures([columns] + tried.rows.map(row => cells(row, tried.rows)))
+    + recommendation(tried.rows, goal)
     + "\n{legend}"
 }
 
@@ -45,4 +47,23 @@ fn reminder_wait(service: Service) -> Text {
 
 fn with_margin(recall: Recall) -> Text {
   if recall.margin is some(margin) { "{recall.mean}% ± {margin}" } else { "{recall.mean}%" }
+}
+
+fn recommendation(rows: [Row], goal: Goal) -> Text {
+  if goal.budget is none and goal.target is none { return "" }
+
+  // Only a target can be out of reach, since sending no texts is within any budget.
+  match advice.recommend(rows, goal) {
+    :too_few_pupils => "Too few pupils to recommend a plan.\n"
+    :out_of_reach if goal.budget is none => "No plan reaches the target.\n"
+    :out_of_reach => "No plan reaches the target within the budget.\n"
+    :choose(at) => "Recommended: {describe(rows[at].plan)}\n"
+  }
+}
+
+// The options come last, with no full stop, so that they can be copied.
+fn describe(plan: Plan) -> Text {
+  :texts(kind, service) = plan else return "no texts."
+  "{kind.name} with --allowance {service.allowance} --remind-after {reminder_wait(service)} "
+    + "--move-on-after {service.move_on_after}"
 }
