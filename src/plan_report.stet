@@ -8,10 +8,15 @@ import ./tutor { Service }
 
 pub fn render(course: Course, price: Price, tried: Table, goal: Goal) -> Text {
   Comparison { everyone, least_access } = tried.baseline
+  var lines: List<List<Text>> = [columns]
+  for at, is_unbeaten in plans.unbeaten(tried.rows) {
+    lines.push(cells(tried.rows[at], is_unbeaten))
+  }
+
   "{report.term_summary(course)}, at {price} a text\n\n"
     + report.group_heading(report.everyone_title(everyone), everyone)
     + report.group_heading(report.least_access_title(least_access), least_access)
-    + report.format_figures([columns] + tried.rows.map(row => cells(row, tried.rows)))
+    + report.format_figures(lines)
     + recommendation(tried.rows, goal)
     + "\n{legend}"
 }
@@ -27,12 +32,12 @@ const columns: List<Text> = [
   "Schedule", "Allowance", "Remind", "Move on", "Cost", "Everyone", "Least access", "Unbeaten",
 ]
 
-fn cells(row: Row, rows: [Row]) -> List<Text> {
+fn cells(row: Row, is_unbeaten: Bool) -> List<Text> {
   settings(row.plan) + [
     "{row.figures.cost}",
     with_margin(row.figures.everyone),
     with_margin(row.figures.least_access),
-    if plans.is_unbeaten(row.figures, rows) { "yes" } else { "no" },
+    if is_unbeaten { "yes" } else { "no" },
   ]
 }
 

@@ -99,8 +99,11 @@ fn points(share: F64) -> Points {
   Points.read(report.points(share)) else panic("a share prints as a number with one decimal")
 }
 
-pub fn is_unbeaten(figures: Figures, rows: [Row]) -> Bool {
-  not rows.any(other => beats(other.figures, figures))
+// Says of each row whether it's unbeaten.
+pub fn unbeaten(rows: [Row]) -> List<Bool> {
+  // Long lists give many plans the same figures, and each of those is only looked at once.
+  rivals = Set.of(rows.map(row => row.figures)).keys()
+  rows.map(row => not rivals.any(rival => beats(rival, row.figures)))
 }
 
 // Margins don't count here.

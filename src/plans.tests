@@ -96,5 +96,5 @@ test "a plan is beaten by the least gain in any figure, unless there's a loss in
 
   own = figures_of(10, 70, 60, 2)
   rows = [own, other].map(figures => Row { plan: :no_texts, figures })
-  expect is_unbeaten(own, rows) == (gains.has(-1) or not gains.has(1))
+  expect unbeaten(rows)[0] == (gains.has(-1) or not gains.has(1))
 }
