@@ -9,6 +9,28 @@ pub data Goal { budget: Budget?, target: Percent? }
 pub type Advice = too_few_pupils | out_of_reach | choose(row: Size)
 
 pub fn recommend(rows: [Row], goal: Goal) -> Advice {
+  claim (result is :too_few_pupils) == any row in rows {
+    row.figures.everyone.margin is none or row.figures.least_access.margin is none
+  }
+
+  // The plan never costs more than the budget, or leaves either group short of the target.
+  claim if result is :choose(at) { at < rows.size and will_do(rows[at].figures, goal) }
+
+  // No other that would do is a better choice, and no earlier one is as good.
+  claim if result is :choose(at) {
+    every other in 0..rows.size {
+      if will_do(rows[other].figures, goal) {
+        not is_better(rows[other].figures, rows[at].figures, goal)
+          and (other >= at or is_better(rows[at].figures, rows[other].figures, goal))
+      }
+    }
+  }
+
+  // It only gives up if none would do.
+  claim if result is :out_of_reach {
+    every row in rows { not will_do(row.figures, goal) }
+  }
+
   if not rows.all(row => has_margins(row.figures)) { return :too_few_pupils }
 
   var best: Size? = none
@@ -22,6 +44,29 @@ pub fn recommend(rows: [Row], goal: Goal) -> Advice {
   }
 
   if best is some(at) { :choose(at) } else { :out_of_reach }
+}
+
+// These three spell out the rules for the claims, and share nothing with the code below.
+spec fn will_do(figures: Figures, goal: Goal) -> Bool {
+  (if goal.budget is some(budget) { figures.cost <= budget })
+    and (if goal.target is some(target) {
+      not is_short(figures.everyone, target) and not is_short(figures.least_access, target)
+    })
+}
+
+spec fn is_short(recall: Recall, target: Int) -> Bool {
+  margin = recall.margin else return true
+  recall.mean.units - margin.units < 10 * target
+}
+
+spec fn is_better(one: Figures, other: Figures, goal: Goal) -> Bool {
+  if goal.target is not none and one.cost != other.cost {
+    one.cost < other.cost
+  } else if one.least_access.mean != other.least_access.mean {
+    one.least_access.mean > other.least_access.mean
+  } else {
+    one.everyone.mean > other.everyone.mean
+  }
 }
 
 fn has_margins(figures: Figures) -> Bool {

@@ -51,6 +51,25 @@ pub fn services(
 pub fn tabulate(setup: Setup, services: [Service], pupils: PupilCount, price: Price) -> Table {
   require not services.is_empty()
 
+  // No plan is left out, and there's no row to spare.
+  claim result.rows.size == 1 + services.size * Kind.all.size
+  claim any row in result.rows { row.plan is :no_texts and row.figures.cost == 0 }
+  claim every service in services {
+    every kind: Kind {
+      any row in result.rows { row.plan == :texts(kind, service) }
+    }
+  }
+
+  // A plan's figures come from the comparison that the report prints for its service. That has the
+  // setup's pupils, and doesn't depend on the other services.
+  claim every row in result.rows {
+    if row.plan is :texts(kind, service) {
+      if comparison.compare(Setup { ..setup, service }, pupils) returns tried {
+        if figures_of(tried, kind, price) returns figures { row.figures == figures }
+      }
+    }
+  }
+
   // Each service gets a whole comparison of its own, just as it does in the report. Adding the
   // pupils up in any other way could round differently.
   baseline = comparison.compare(Setup { ..setup, service: services[0] }, pupils)
@@ -74,17 +93,23 @@ fn row_without_texts(tried: Comparison) -> Row {
 }
 
 fn rows_of(tried: Comparison, service: Service, price: Price) -> List<Row> {
-  Kind.all.map(kind => Row {
-    plan: :texts(kind, service),
-    figures: Figures {
-      cost: mean_cost(tried.everyone, kind, price),
-      everyone: as_printed(tried.everyone.outcomes[Int(kind)].recall),
-      least_access: as_printed(tried.least_access.outcomes[Int(kind)].recall),
-    },
-  })
+  Kind.all.map(kind => Row { plan: :texts(kind, service), figures: figures_of(tried, kind, price) })
+}
+
+fn figures_of(tried: Comparison, kind: Kind, price: Price) -> Figures {
+  Figures {
+    cost: mean_cost(tried.everyone, kind, price),
+    everyone: as_printed(tried.everyone.outcomes[Int(kind)].recall),
+    least_access: as_printed(tried.least_access.outcomes[Int(kind)].recall),
+  }
 }
 
 fn mean_cost(group: Group, kind: Kind, price: Shillings) -> Shillings {
+  // Rounding never hides part of the bill, and adds less than a cent for each pupil.
+  spec sent = group.outcomes[Int(kind)].traffic
+  spec bill = price.units * (sent.questions + sent.feedback + sent.reminders)
+  claim if group.pupils >= 1 { bill <= result.units * group.pupils < bill + group.pupils }
+
   traffic = group.outcomes[Int(kind)].traffic
   texts = traffic.questions + traffic.feedback + traffic.reminders
   price.mul_div(texts, group.pupils, :ceiling) else panic("a pupil's texts fit in memory")
@@ -101,9 +126,25 @@ fn points(share: F64) -> Points {
 
 // Says of each row whether it's unbeaten.
 pub fn unbeaten(rows: [Row]) -> List<Bool> {
+  claim result.size == rows.size
+  claim every at, row in rows {
+    result[at] == every other in rows { not is_beaten_by(row.figures, other.figures) }
+  }
+
   // Long lists give many plans the same figures, and each of those is only looked at once.
   rivals = Set.of(rows.map(row => row.figures)).keys()
   rows.map(row => not rivals.any(rival => beats(rival, row.figures)))
+}
+
+// This spells out the rule for the claim, and shares nothing with `beats`.
+spec fn is_beaten_by(own: Figures, other: Figures) -> Bool {
+  gains = [
+    own.cost.units - other.cost.units,
+    other.everyone.mean.units - own.everyone.mean.units,
+    other.least_access.mean.units - own.least_access.mean.units,
+  ]
+
+  (any gain in gains { gain > 0 }) and (every gain in gains { gain >= 0 })
 }
 
 // Margins don't count here.

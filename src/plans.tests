@@ -77,7 +77,12 @@ test "among equal costs, no texts is first, and then each service's schedules in
   expect tabulate(short_term(), listed, 2, 1).rows.map(row => row.plan) == expected
 }
 
-fn figures_of(cost: Shillings, everyone: Points, least_access: Points, margin: Points) -> Figures {
+fn with_figures(
+  cost: Shillings,
+  everyone: Points,
+  least_access: Points,
+  margin: Points,
+) -> Figures {
   Figures {
     cost,
     everyone: Recall { mean: everyone, margin },
@@ -87,14 +92,14 @@ fn figures_of(cost: Shillings, everyone: Points, least_access: Points, margin: P
 
 test "a plan is beaten by the least gain in any figure, unless there's a loss in another" {
   gains = [each(-1, 0, 1), each(-1, 0, 1), each(-1, 0, 1)]
-  other = figures_of(
+  other = with_figures(
     10 - Shillings.units(gains[0]),
     70 + Points.units(gains[1]),
     60 + Points.units(gains[2]),
     each(0, 9),
   )
 
-  own = figures_of(10, 70, 60, 2)
+  own = with_figures(10, 70, 60, 2)
   rows = [own, other].map(figures => Row { plan: :no_texts, figures })
   expect unbeaten(rows)[0] == (gains.has(-1) or not gains.has(1))
 }
