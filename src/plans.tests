@@ -52,6 +52,22 @@ test "each plan's recall is the report's, whichever other plans are listed" {
   }
 }
 
+test "every plan has the groups that head the table, and keeps to its own allowance" (seed: Int) {
+  setup = Setup { ..short_term(), seed }
+  listed = services([3, 15], [1], [1, 7], 4)
+  baseline = tabulate(setup, listed, 6, 1).baseline
+  for service in listed {
+    tried = comparison.compare(Setup { ..setup, service }, 6)
+    for (own, shown) in [
+      (tried.everyone, baseline.everyone),
+      (tried.least_access, baseline.least_access),
+    ] {
+      expect Group { ..own, outcomes: [] } == Group { ..shown, outcomes: [] }
+      expect own.outcomes.all(outcome => outcome.traffic.most_texts <= service.allowance)
+    }
+  }
+}
+
 test "a cost is the least whole number of cents that pays for every text sent" (price: Price) {
   setup = short_term()
   for row in tabulate(setup, services([15], [3], [7], 4), 7, price).rows {
