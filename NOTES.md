@@ -43,8 +43,8 @@ None. The owner has settled these:
 - A held topic keeps its place in turn, its box and its due day.
 - A question or a reminder goes only if today's share of the allowance covers it and one feedback.
   Feedback may overdraw today's share. A reply gets none if the allowance is spent.
-- No reminder goes if `--remind-after` is `never`, or isn't less than `--move-on-after`. The table of
-  plans shows both as `never`, in one row.
+- No reminder goes if `--remind-after` is `never`, or isn't less than `--move-on-after`. The table
+  of plans shows both as `never`, in one row.
 - A reply with no number is matched to the newest question, if that's open and the one before isn't.
   Otherwise it's unmatched. So one that's a repeat, or a first reply to an older question, can be
   marked against the wrong question. The real reply to that question is then unmatched.
@@ -78,5 +78,6 @@ None. The owner has settled these:
   margins to a tenth of a point. Plans with the same cost and recalls don't beat each other.
 - A tie for the recommendation goes to the higher least-access recall, then the higher recall for
   everyone, then the earlier row.
-- A group of fewer than 30 pupils has no margins, and then no plan is recommended, even for a budget.
+- A group of fewer than 30 pupils has no margins, and then no plan is recommended, even for a
+  budget.
 - Prices, costs, allowances and waits are printed with the plans as they'd be typed, with no commas.

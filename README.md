@@ -3,6 +3,7 @@
 Simulates pupils who learn and forget between text messages, and compares three review schedules by
 expected exam recall. Every schedule gets the same invented pupils, the same evenings with a shared
 phone and the same allowance of texts. The pupils with the least phone access are shown separately.
+It can also compare whole plans by cost and recall, and recommend one.
 
 ## Running it
 
@@ -38,6 +39,51 @@ margins, and a million take about a minute. `--diary 2` shows pupil 2's term, te
 
 It exits with 1 for a mistake in the topics, with 2 for a wrong option or a file that can't be read,
 and with 3 if the output was lost.
+
+## Comparing plans
+
+The allowance and the waits often matter more than the schedule. `--allowance`, `--remind-after` and
+`--move-on-after` each take a list, and `--remind-after` also takes `never`. A plan is one schedule,
+one allowance and one pair of waits, and every combination gets a row:
+
+    tmp/practice examples/maths.csv --start 2027-01-04 --exam 2027-03-26 --allowance 90,480 --move-on-after 2,7 --price 0.80 --target 60
+
+prints
+
+    12 topics, 81 days from 2027-01-04 to the exam on 2027-03-26, at 0.80 a text
+
+    Everyone: 1,000 pupils (40.0 phone evenings on average)
+    Least phone access: 255 pupils, with the phone on at most 24 evenings (15.7 phone evenings on average)
+    Schedule  Allowance  Remind  Move on    Cost     Everyone  Least access  Unbeaten
+    no texts          -       -        -    0.00   6.2% ± 0.2    6.1% ± 0.5       yes
+    adaptive         90       3        7   65.87  69.0% ± 0.9   56.9% ± 2.2       yes
+    boxes            90       3        7   65.90  66.0% ± 0.9   55.4% ± 2.2        no
+    fixed            90       3        7   66.06  65.4% ± 0.9   55.5% ± 2.2        no
+    boxes            90   never        2   69.37  70.3% ± 0.7   64.8% ± 1.9       yes
+    fixed            90   never        2   69.38  68.8% ± 0.8   64.0% ± 1.8        no
+    adaptive         90   never        2   69.41  72.3% ± 0.8   66.3% ± 2.0       yes
+    boxes           480       3        7   90.04  76.4% ± 1.0   57.9% ± 2.3       yes
+    boxes           480   never        2   94.55  80.8% ± 0.7   70.1% ± 2.0       yes
+    adaptive        480       3        7  105.50  79.7% ± 1.0   60.3% ± 2.2        no
+    fixed           480       3        7  105.58  77.1% ± 1.0   59.8% ± 2.2        no
+    fixed           480   never        2  130.64  82.6% ± 0.8   70.1% ± 2.1       yes
+    adaptive        480   never        2  130.70  84.7% ± 0.7   73.0% ± 2.1       yes
+    Recommended: boxes with --allowance 90 --remind-after never --move-on-after 2
+
+and a few lines that explain the columns.
+
+- **Cost** is `--price`, in shillings, times the mean texts that a pupil is really sent, rounded up
+  to the cent. A plan is **unbeaten** unless another is better in cost or in either recall, and
+  worse in none.
+- **`--target 60`** recommends the cheapest plan whose recall, less its margin, is at least 60% in
+  both groups. With `--budget` too, the plan can't cost more than that.
+- **`--budget 70`** by itself recommends the plan with the highest least-access recall, of those
+  that cost at most 70 shillings a pupil on average. Margins don't count there, so a close second
+  may be just as good.
+
+Any list, `--price`, `--budget` or `--target` prints this table in place of the report, and can't be
+used with `--diary`. Write numbers without commas: `1,200` is a list of 1 and 200. Each allowance
+and pair of waits takes about as long as one report.
 
 ## The topics
 
@@ -91,8 +137,8 @@ numbers.
   pupil puts in a reply, what the schedule makes of it, and that the starting order says nothing
   about the pupil are only tested.
 - Every schedule, and sending nothing, is tried on the same pupil: the same phone evenings, aptitude
-  and starting half-lives. The luck of each guess or delay can differ. Each schedule is credited with
-  its own term's recall for that pupil. Adding up the pupils is only tested.
+  and starting half-lives. The luck of each guess or delay can differ. Each schedule is credited
+  with its own term's recall for that pupil. Adding up the pupils is only tested.
 - For one pupil, the service is handed the same starting order under every schedule.
 - Each reply is matched to at most one question, and never to one other than it names. The first
   reply that names an open question is matched to it, however late in the term, and later ones
@@ -103,6 +149,16 @@ numbers.
 - No pupil is sent a new question on a topic while one that was sent less than 14 days before has no
   reply matched to it. That the hold ends when it should is only tested.
 - On an evening without the phone, a pupil reads and answers nothing.
+- A recommended plan never costs more than the budget or leaves either group short of the target, by
+  the table's figures. No listed plan is a better choice, and no earlier row is as good. None is
+  recommended only if none would do, or if a group has no margins.
+- A plan is called unbeaten just when no other row beats it.
+- The table has one row for no texts, and one for each schedule under each allowance and pair of
+  waits. A schedule's row is worked out from the same comparison as the report for its settings,
+  whichever other plans are listed. Combining the lists, taking the right figures from that
+  comparison, the recalls for no texts, and that every plan has the same two groups are only tested.
+- A cost is the price times the mean of the texts counted, rounded up to the cent. Counting them is
+  only tested.
 
 The proofs start from the topics and options once they've been read, and stop before anything is
 printed. They don't say that a question is ever asked or answered, which is only tested.
@@ -119,7 +175,8 @@ call the pupil's code. Nothing reads the clock or the machine's random numbers.
   verdict.
 - Who is in the least-access group, and that its section shows those pupils' own figures.
 - The report's figures, margins and verdicts, the diary, and that a command repeats its report.
-- That the example above prints what it shows.
+- The order and layout of the table of plans, and the wording of its recommendation.
+- That the examples above print what they show.
 
 **Checked as it runs:** most indexes and arithmetic. A slip there stops the program with exit code
 101, and no report is printed.
