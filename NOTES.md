@@ -1,7 +1,13 @@
 # Notes
 
 ## Open questions about the spec
-None. The owner has settled these:
+- **Should texts be set aside for the recaps of later lessons?** The ticket for `--recaps` has every
+  pupil sent every recap, but the spec says that the allowance is never exceeded. The allowance
+  wins, so a recap that finds it spent isn't sent. Nothing is set aside, since the ticket has other
+  texts go by the old rules. So a late lesson can lose its recap to earlier questions, even if the
+  allowance is more than the number of lessons.
+
+The owner has settled these:
 - **A reply with no number is marked,** by the rule below, though a few marks then go to the wrong
   question.
 - **Feedback is set aside for one question,** and not for every open one, so a pupil who answers a
@@ -16,7 +22,7 @@ None. The owner has settled these:
   ties with them.
 
 ## Rules that must always hold
-1. No pupil is sent more texts than the allowance, counting feedback and reminders.
+1. No pupil is sent more texts than the allowance, counting feedback, reminders and recaps.
 2. A schedule chooses from the replies that have already arrived, and never sees a pupil's memory.
 3. Each reply is matched to at most one question, and no question is marked twice.
 4. The comparison is fair: every schedule gets the same pupils on the same phone evenings, and the
@@ -31,6 +37,8 @@ None. The owner has settled these:
    and no listed plan is a better choice by the rules for recommending one.
 10. Every plan is tried on the same pupils and phone evenings, within its own allowance. Its recall
     is just what the ordinary report gives for its settings, whichever other plans are listed.
+11. No pupil is sent a topic's recap twice, or on any day but that of its lesson.
+12. Without `--recaps`, no recap is sent, and no report, diary or table shows a trace of them.
 
 ## Other rules
 - The exam is in the morning, so nothing is sent on its day, and a reply that's due then is lost.
@@ -43,6 +51,9 @@ None. The owner has settled these:
 - A held topic keeps its place in turn, its box and its due day.
 - A question or a reminder goes only if today's share of the allowance covers it and one feedback.
   Feedback may overdraw today's share. A reply gets none if the allowance is spent.
+- A recap may overdraw today's share too, and may take the last text, which a question had left for
+  its feedback. If the allowance runs out among a day's recaps, the first in the starting order go.
+- A recap that's waiting behind the evening's seventh question waits with it, as feedback does.
 - No reminder goes if `--remind-after` is `never`, or isn't less than `--move-on-after`. The table
   of plans shows both as `never`, in one row.
 - A reply with no number is matched to the newest question, if that's open and the one before isn't.
