@@ -29,6 +29,7 @@ fn describe(event: Event, course: Course) -> (Text, Text) {
     :sent(:question(question)) => ("service", "sends {title(question, course)}")
     :sent(:reminder(question)) => ("service", "sends a reminder of {title(question, course)}")
     :sent(:feedback(question)) => ("service", "sends feedback on question {question.number}")
+    :sent(:recap(topic)) => ("service", "sends a recap of {course.topics[topic].name}")
     :has_phone => ("pupil", "has the phone")
     :answered(answer) => ("pupil", describe_answer(answer))
     :arrived(reply, mark) => ("service", describe_arrival(reply, mark))

@@ -30,3 +30,8 @@ test "an arrival says what it was matched to" {
   expect describe_arrival(Reply { number: 7, choice: 1 }, none)
     == "gets a reply to 7, and matches it to no open question"
 }
+
+test "a recap names its topic, and has no number" {
+  expect describe(:sent(:recap(1)), course_of("Area,,5,\nRatio,Area,5,\n"))
+    == ("service", "sends a recap of Ratio")
+}

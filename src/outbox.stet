@@ -11,10 +11,12 @@ pub type Message =
   | question(Question)
   | reminder(Question)  // It repeats the question.
   | feedback(Question)  // It explains the answer, whether the reply was right or wrong.
+  | recap(TopicId)      // It goes over a lesson, and asks for no reply.
 
-pub spec fn Message.about(self) -> Question {
+pub spec fn Message.topic(self) -> TopicId {
   match self {
-    :question(question) | :reminder(question) | :feedback(question) => question
+    :question(question) | :reminder(question) | :feedback(question) => question.topic
+    :recap(topic) => topic
   }
 }
 

@@ -17,7 +17,7 @@ pub data Population {
   forgetting: Speed,
 } where least_access <= most_access
 
-// The share of a lesson or of feedback that a well-prepared pupil learns.
+// The share of a lesson, feedback or a recap that a well-prepared pupil learns.
 const least_aptitude = 0.55
 const most_aptitude = 0.9
 
@@ -135,12 +135,14 @@ pub fn Pupil.next_answer(edit self, outbox: Outbox, choices: Int) -> Answer? {
   if not @has_phone[@today] { return none }
 
   while outbox.sent.get(@texts_read) is some(message) {
-    if message is not :feedback(_) and @answered_tonight.size >= questions_per_evening { break }
+    asks_for_reply = message is :question(_) | :reminder(_)
+    if asks_for_reply and @answered_tonight.size >= questions_per_evening { break }
     @texts_read += 1
     if @luck.chance(share(@population.overlooked)) { continue }
 
     match message {
       :feedback(question) => @study(question.topic)
+      :recap(topic) => @study(topic)
       :question(question) | :reminder(question) => {
         if not @answered_tonight.has(question.number) { return @answer(question, choices) }
       }

@@ -153,6 +153,39 @@ test "the feedback on the night's sixth answer is still read" {
   expect pupil.evening(5, outbox_of(messages)).size == 6 and pupil.memory[0].since == 5
 }
 
+test "a recap is read after the sixth answer, but not past a seventh question" {
+  course = course_of("A,,0.01,\nB,,5,\nC,,5,\n")
+  var messages = List<Message>.filled_by(6, at => :question(question(at + 1)))
+  messages.append([:recap(1), :question(question(7)), :recap(2)])
+  var pupil = Pupil.invent(course, keen, 1, 1)
+  expect pupil.evening(5, outbox_of(messages)).size == 6
+  expect pupil.memory[1].since == 5 and pupil.memory[2].since == 0
+}
+
+type Topic = Int where 0 <= it < 3
+
+test "a recap is read just like feedback on its topic" (
+  texts: [(Topic, Bool)],
+  overlooked: Percent,
+  number: u8,
+) {
+  course = course_of(three_topics, days: 8)
+  population = Population { ..keen, least_access: 50, most_access: 50, overlooked }
+  var with_feedback = List<Message>(), with_recaps = List<Message>()
+  for at, (topic, is_question) in texts {
+    asked = question(at + 1, topic)
+    with_feedback.push(if is_question { :question(asked) } else { :feedback(asked) })
+    with_recaps.push(if is_question { :question(asked) } else { :recap(topic) })
+  }
+
+  var one = Pupil.invent(course, population, 1, number)
+  var other = Pupil.invent(course, population, 1, number)
+  for day in 0..course.days {
+    expect one.evening(day, outbox_of(with_feedback)) == other.evening(day, outbox_of(with_recaps))
+    expect one.memory == other.memory
+  }
+}
+
 test "a reminder that's read on a later evening is answered again" {
   course = course_of("A,,10,\n")
   var pupil = Pupil.invent(course, keen, 1, 1)

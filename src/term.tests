@@ -158,7 +158,7 @@ test "a question follows its lesson, and is reminded and marked at most once" (
       }
       :answered(answer) => expect term.pupil.has_phone[day] and asked.has(answer.question.number)
       :arrived(_, some(mark)) => expect marked.add(mark.question.number)
-      :arrived(_, none) | :has_phone => {}
+      :sent(:recap(_)) | :arrived(_, none) | :has_phone => {}
     }
   }
 }

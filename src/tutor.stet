@@ -39,7 +39,7 @@ pub type Tutor {
   claim @outbox.allowance == @service.allowance
 
   // No text of any kind is about a topic that hasn't been taught.
-  claim every message in @outbox.sent { is_taught(@course, message.about().topic, @today) }
+  claim every message in @outbox.sent { is_taught(@course, message.topic(), @today) }
   claim every entry in @markbook.entries { is_taught(@course, entry.question.topic, @today) }
   claim if @newest is some(newest) { is_taught(@course, newest.question.topic, @today) }
 
@@ -65,7 +65,9 @@ pub type Tutor {
   // Only a topic's last question can be holding it back, so its turn needn't keep the others.
   claim every turn in @turns {
     every text in @outbox.sent {
-      if holds_back(text, @markbook, turn.topic, @today) { turn.last_asked == text.about() }
+      if text is :question(asked) and holds_back(text, @markbook, turn.topic, @today) {
+        turn.last_asked == asked
+      }
     }
   }
 

@@ -8,12 +8,13 @@ fn new_tutor(course: read Course, service: Service, kind: Kind) -> Tutor {
   Tutor(course, service, kind, List<TopicId>.filled_by(course.topics.size, topic => topic))
 }
 
-// Q, R or F for the kind of text, and then its topic.
+// Q, R or F for the kind of text, or L for a lesson's recap, and then its topic.
 fn label(message: Message) -> Text {
   match message {
     :question(question) => "Q{question.topic}"
     :reminder(question) => "R{question.topic}"
     :feedback(question) => "F{question.topic}"
+    :recap(topic) => "L{topic}"
   }
 }
 
