@@ -25,7 +25,7 @@ pub spec fn at_once_on(day: Int, replies: [SentReply]) -> [SentReply] {
   replies.filter(sent => sent.sent_on == day and sent.arrives_on == day)
 }
 
-// The late replies that are due arrive before the day's first question or reminder.
+// The late replies that are due arrive after the day's recaps, and before any question or reminder.
 pub spec fn after_morning(tutor: Tutor, day: Day, late: [SentReply]) -> Tutor? {
   after(try after_replies(try after(tutor, :new_day(day)), late), :prompt)
 }

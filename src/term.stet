@@ -82,7 +82,7 @@ fn Term.run_morning(edit self, day: Day) {
 
   proof replay.transit_splits(@pupil.replies, day)
   @pupil.start_day(day)
-  @tutor.start_day(day)
+  @start_tutor(day)
   spec at_dawn = @tutor
   arrivals = take_arrivals(edit @in_transit, day)
   for at, late in arrivals {
@@ -125,6 +125,12 @@ fn take_arrivals(edit in_transit: List<SentReply>, day: Day) -> List<SentReply> 
   arrived = in_transit.filter(late => late.arrives_on <= day)
   in_transit.retain(late => late.arrives_on > day)
   arrived
+}
+
+fn Term.start_tutor(edit self, day: Day) {
+  already_sent = @tutor.outbox.sent.size
+  @tutor.start_day(day)
+  @log_texts(day, already_sent)
 }
 
 fn Term.deliver(edit self, day: Day, reply: Reply) {

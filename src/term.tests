@@ -17,6 +17,7 @@ data Conditions {
   overlooked: Percent,
   remind_after: Small?,
   move_on_after: Small,
+  has_recaps: Bool,
   seed: Int,
 }
 
@@ -32,6 +33,7 @@ fn Conditions.setup(self) -> Setup {
       choices: 1 + @wrong_choices,
       remind_after: @remind_after,
       move_on_after: @move_on_after,
+      has_recaps: @has_recaps,
     },
     population: Population {
       least_access: 100 - @access,
@@ -160,6 +162,26 @@ test "a question follows its lesson, and is reminded and marked at most once" (
       :arrived(_, some(mark)) => expect marked.add(mark.question.number)
       :sent(:recap(_)) | :arrived(_, none) | :has_phone => {}
     }
+  }
+}
+
+test "each day opens with its lessons' recaps, in the starting order, while the allowance lasts" (
+  conditions: Conditions,
+) {
+  usual = Conditions { ..conditions, allowance: each(conditions.allowance, 2, 5, 9) }.setup()
+  more_topics = "H,,3,2027-01-11\nI,,8,2027-01-11\nJ,,5,2027-02-02\n"
+  setup = Setup { ..usual, course: course_of(topics + more_topics) }
+  order = starting_order.draw(setup.course, setup.seed, 1)
+  events = run(setup, conditions.kind, 1).events
+  for today in 0..setup.course.days {
+    spent = events.count(((day, event)) => day < today and event is :sent(_))
+    due = order
+      .filter(topic => conditions.has_recaps and setup.course.topics[topic].lesson_day == today)
+      .map(topic => Event.sent(:recap(topic)))
+    recaps = due.first_items(setup.service.allowance - spent)
+    logged = events.filter_map(((day, event)) => if day == today { event } else { none })
+    expect logged.starts_with(recaps)
+    expect logged.count(event => event is :sent(:recap(_))) == recaps.size
   }
 }
 

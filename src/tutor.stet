@@ -14,6 +14,7 @@ pub data Service {
   choices: Choices,
   remind_after: Wait?,  // It's none if reminders never go.
   move_on_after: Wait,
+  has_recaps: Bool = false,
 }
 
 // A question or a reminder is only worth sending if its feedback can be paid for too.
@@ -31,7 +32,8 @@ pub type Tutor {
   course: read Course,
   service: Service,
   schedule: Schedule,
-  turns: List<Turn>,  // The topic that has gone longest without a question is first.
+  turns: List<Turn>,             // The topic that has gone longest without a question is first.
+  recaps_to_come: Set<TopicId>,  // They're in the starting order.
   newest: Newest? = none,
   today: Day = 0,
   choice_order: random.Rng,
@@ -101,16 +103,30 @@ pub fn Tutor.new(course: read Course, service: Service, kind: Kind, order: [Topi
     service,
     schedule: Schedule(kind, course, service.choices),
     turns: order.map(topic => Turn { topic }),
+    recaps_to_come: if service.has_recaps { Set.of(order) } else { Set() },
     choice_order: random.new(0),
   }
 }
 
+// Moves on to this day, and sends its recaps.
 pub fn Tutor.start_day(edit self, day: Day) {
   require @today <= day < @course.days
   claim @today == day
 
   @today = day
   @schedule.start_day(@course, day)
+  if @service.has_recaps { @send_recaps() }
+}
+
+// Recaps don't wait for today's share of texts, but none goes once the whole allowance is spent.
+fn Tutor.send_recaps(edit self) {
+  for topic in @recaps_to_come {
+    if @course.topics[topic].lesson_day == @today and @outbox.room() >= 1 {
+      @outbox.send(:recap(topic))
+    }
+  }
+
+  @recaps_to_come.retain(topic => @course.topics[topic].lesson_day > @today)
 }
 
 // Marks a reply that has just arrived, and sends its feedback.

@@ -158,3 +158,64 @@ test "a topic is held until its question is matched or 14 days old, and no longe
       == log.map(sent => "Q{sent.topic}")
   }
 }
+
+const recapping = Service { ..ample, has_recaps: true }
+
+test "each lesson in the term gets a recap that morning, and an earlier one gets none" {
+  course = course_of("A,,5,2027-01-03\nB,,5,\nC,,5,2027-01-06\nD,,5,2027-01-07\n", days: 4)
+  expect texts(course, recapping, []) == ["0: L1 Q0", "2: L2", "3: L3 R0"]
+}
+
+test "recaps overdraw today's share, and the questions wait for it to catch up" {
+  course = course_of("A,,5,\nB,,5,\nC,,5,\n", days: 6)
+  expect texts(course, Service { ..recapping, allowance: 6 }, []) == ["0: L0 L1 L2", "4: Q0"]
+}
+
+test "recaps stop when the allowance is spent" {
+  course = course_of("A,,5,\nB,,5,\nC,,5,\nD,,5,2027-01-05\n", days: 3)
+  expect texts(course, Service { ..recapping, allowance: 0 }, []) == []
+  expect texts(course, Service { ..recapping, allowance: 2 }, []) == ["0: L0 L1"]
+  expect texts(course, Service { ..recapping, allowance: 3 }, []) == ["0: L0 L1 L2"]
+  expect texts(course, Service { ..recapping, allowance: 4 }, []) == ["0: L0 L1 L2", "1: L3"]
+}
+
+test "no text is set aside for a later recap" {
+  course = course_of("A,,5,2027-01-01\nB,,5,2027-01-07\n", days: 4)
+  expect texts(course, Service { ..recapping, allowance: 2 }, [0, 1, 2, 3]) == ["2: Q0 F0"]
+}
+
+test "a recap may take the text that a question had left for its feedback" {
+  course = course_of("A,,5,2027-01-01\nB,,5,2027-01-07\n", days: 4)
+  expect texts(course, Service { ..recapping, allowance: 2 }, [3]) == ["2: Q0", "3: L1"]
+}
+
+test "starting a day again doesn't repeat its recaps" {
+  course = course_of("A,,5,\n")
+  var tutor = new_tutor(course, recapping, :fixed)
+  for _ in 0..2 { tutor.start_day(0) }
+  expect tutor.outbox.sent == [:recap(0)]
+}
+
+test "with texts to spare, recaps change no wait, hold or choice of topic" (steps: [Step]) {
+  kind = each(Kind.all)
+  rows = "A,,5,\nB,A,9,\nC,B,3,2027-01-06\nD,,7,2027-01-12\nE,,4,2027-01-25\n"
+  course = course_of(rows, days: 100_000)
+  sent = [false, true].map(has_recaps => {
+    var tutor = new_tutor(course, Service { ..ample, allowance: 1_000_000_000, has_recaps }, kind)
+    tutor.start_day(0)
+    for step in steps {
+      tutor.prompt()
+      match step {
+        :wait(days) => for _ in 0..days {
+          tutor.start_day(tutor.today + 1)
+          tutor.prompt()
+        }
+        :reply(number, is_right) => _ = tutor.receive(Reply { number, choice: Int(is_right) })
+      }
+    }
+
+    tutor.outbox.sent
+  })
+
+  expect sent[1].has(:recap(0)) and sent[1].filter(text => text is not :recap(_)) == sent[0]
+}
