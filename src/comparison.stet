@@ -15,6 +15,7 @@ pub data Traffic {
   questions: Int,
   feedback: Int,
   reminders: Int,
+  recaps: Int,
   most_texts: Int,
   replies: Int,
   unmatched: Int,
@@ -115,6 +116,7 @@ fn traffic_of(run: Term) -> Traffic {
     questions: sent.count(message => message is :question(_)),
     feedback: sent.count(message => message is :feedback(_)),
     reminders: sent.count(message => message is :reminder(_)),
+    recaps: sent.count(message => message is :recap(_)),
     most_texts: sent.size,
     replies: book.replies.size,
     unmatched: book.replies.size - book.entries.count(entry => entry.reply is not none),
@@ -153,6 +155,7 @@ fn Traffic.merge(edit self, other: Traffic) {
   @questions += other.questions
   @feedback += other.feedback
   @reminders += other.reminders
+  @recaps += other.recaps
   @most_texts = max(@most_texts, other.most_texts)
   @replies += other.replies
   @unmatched += other.unmatched

@@ -35,6 +35,7 @@ fn expect_group(group: Group, setup: Setup, numbers: [Int]) {
       questions: count_events(terms, event => event is :sent(:question(_))),
       feedback: count_events(terms, event => event is :sent(:feedback(_))),
       reminders: count_events(terms, event => event is :sent(:reminder(_))),
+      recaps: count_events(terms, event => event is :sent(:recap(_))),
       most_texts: terms.map(run => run.tutor.outbox.sent.size).max() else panic("there are pupils"),
       replies: count_events(terms, event => event is :arrived(_, _)),
       unmatched: count_events(terms, event => event is :arrived(_, none)),
@@ -44,7 +45,9 @@ fn expect_group(group: Group, setup: Setup, numbers: [Int]) {
 
 test "both groups match a plain count over their pupils" {
   pupils = each(1, 2, 4, 5, 9, 150)
-  setup = Setup { ..short_term(), seed: each(1, -7) }
+  usual = short_term()
+  service = Service { ..usual.service, has_recaps: each(false, true) }
+  setup = Setup { ..usual, service, seed: each(1, -7) }
   numbers = List.filled_by(pupils, at => Int(at) + 1)
   evenings = numbers.map(number => term.run(setup, :fixed, number).phone_evenings())
   quartile = evenings.sorted()[(pupils - 1) / 4]

@@ -30,13 +30,14 @@ pub fn services(
   reminder_waits: [Wait?],
   move_on_waits: [Wait],
   choices: Choices,
+  has_recaps: Bool = false,
 ) -> List<Service> {
   var found = Set<Service>()
   for allowance in allowances {
     for move_on_after in move_on_waits {
       for wait in reminder_waits {
         remind_after = if wait is some(days) and days < move_on_after { wait } else { none }
-        found.add(Service { allowance, choices, remind_after, move_on_after })
+        found.add(Service { allowance, choices, remind_after, move_on_after, has_recaps })
       }
     }
   }
@@ -107,11 +108,11 @@ fn figures_of(tried: Comparison, kind: Kind, price: Price) -> Figures {
 fn mean_cost(group: Group, kind: Kind, price: Shillings) -> Shillings {
   // Rounding never hides part of the bill, and adds less than a cent for each pupil.
   spec sent = group.outcomes[Int(kind)].traffic
-  spec bill = price.units * (sent.questions + sent.feedback + sent.reminders)
+  spec bill = price.units * (sent.questions + sent.feedback + sent.reminders + sent.recaps)
   claim if group.pupils >= 1 { bill <= result.units * group.pupils < bill + group.pupils }
 
   traffic = group.outcomes[Int(kind)].traffic
-  texts = traffic.questions + traffic.feedback + traffic.reminders
+  texts = traffic.questions + traffic.feedback + traffic.reminders + traffic.recaps
   price.mul_div(texts, group.pupils, :ceiling) else panic("a pupil's texts fit in memory")
 }
 

@@ -34,7 +34,7 @@ test "each combination is listed once and in order, however the lists are writte
 
 test "each plan's recall is the report's, whichever other plans are listed" {
   setup = short_term()
-  listed = services([6, 15], [1, none], [2, 7], 4)[each(0, 3, 7)..]
+  listed = services([6, 15], [1, none], [2, 7], 4, has_recaps: each(false, true))[each(0, 3, 7)..]
   rows = tabulate(setup, listed, 5, 1).rows
   expect rows.size == 1 + 3 * listed.size
   for row in rows {
@@ -54,7 +54,7 @@ test "each plan's recall is the report's, whichever other plans are listed" {
 
 test "every plan has the groups that head the table, and keeps to its own allowance" (seed: Int) {
   setup = Setup { ..short_term(), seed }
-  listed = services([3, 15], [1], [1, 7], 4)
+  listed = services([2, 3, 15], [1], [1, 7], 4, has_recaps: each(false, true))
   baseline = tabulate(setup, listed, 6, 1).baseline
   for service in listed {
     tried = comparison.compare(Setup { ..setup, service }, 6)
@@ -69,8 +69,10 @@ test "every plan has the groups that head the table, and keeps to its own allowa
 }
 
 test "a cost is the least whole number of cents that pays for every text sent" (price: Price) {
-  setup = short_term()
-  for row in tabulate(setup, services([15], [3], [7], 4), 7, price).rows {
+  has_recaps = each(false, true)
+  usual = short_term()
+  setup = Setup { ..usual, service: Service { ..usual.service, has_recaps } }
+  for row in tabulate(setup, services([15], [3], [7], 4, has_recaps), 7, price).rows {
     texts = match row.plan {
       :no_texts => 0
       :texts(kind, _) => List
@@ -80,6 +82,14 @@ test "a cost is the least whole number of cents that pays for every text sent" (
 
     expect (row.figures.cost - 0.01) * 7 < price * texts <= row.figures.cost * 7
   }
+}
+
+test "recaps leave the row for no texts as it is" {
+  [without, with_recaps] = [false, true].map(has_recaps => {
+    tabulate(short_term(), services([15], [3], [7], 4, has_recaps), 40, 1).rows
+  }) else panic("there are two tables")
+
+  expect without[0].plan is :no_texts and with_recaps[0] == without[0]
 }
 
 test "among equal costs, no texts is first, and then each service's schedules in turn" {

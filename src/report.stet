@@ -9,8 +9,8 @@ pub fn render(setup: Setup, comparison: Comparison) -> Text {
   Comparison { everyone, least_access } = comparison
   [
     "{term_summary(setup.course)}, at most {setup.service.allowance.with_noun("text")} a pupil\n",
-    section(everyone_title(everyone), everyone),
-    section(least_access_title(least_access), least_access),
+    section(everyone_title(everyone), everyone, setup.service.has_recaps),
+    section(least_access_title(least_access), least_access, setup.service.has_recaps),
     legend,
   ].join("\n")
 }
@@ -39,13 +39,18 @@ pub fn group_heading(title: Str, group: Group) -> Text {
   "{title} ({mean(group.phone_evenings, group.pupils)} phone evenings on average)\n"
 }
 
-const columns: List<Text> = [
-  "Schedule", "Recall", "Questions", "Feedback", "Reminders", "Most", "Unmatched",
-]
+fn columns(has_recaps: Bool) -> List<Text> {
+  var names: List<Text> = ["Schedule", "Recall", "Questions", "Feedback", "Reminders"]
+  if has_recaps { names.push("Recaps") }
+  names + ["Most", "Unmatched"]
+}
 
-fn section(title: Str, group: Group) -> Text {
-  var rows: List<List<Text>> = [columns, ["no texts", percent(group.recall_without_texts.mean)]]
-  for outcome in group.outcomes { rows.push(row(outcome, group.pupils)) }
+fn section(title: Str, group: Group, has_recaps: Bool) -> Text {
+  var rows: List<List<Text>> = [
+    columns(has_recaps),
+    ["no texts", percent(group.recall_without_texts.mean)],
+  ]
+  for outcome in group.outcomes { rows.push(row(outcome, group.pupils, has_recaps)) }
 
   group_heading(title, group) + format_figures(rows) + "{verdict(group.outcomes)}\n"
 }
@@ -76,14 +81,18 @@ fn verdict(outcomes: [Outcome]) -> Text {
   "{opening}: {top.kind.name} leads {leads.join(" and ")} points."
 }
 
-fn row(outcome: Outcome, pupils: Int) -> List<Text> {
+fn row(outcome: Outcome, pupils: Int, has_recaps: Bool) -> List<Text> {
   traffic = outcome.traffic
-  [
+  var cells: List<Text> = [
     outcome.kind.name,
     percent(outcome.recall.mean),
     mean(traffic.questions, pupils),
     mean(traffic.feedback, pupils),
     mean(traffic.reminders, pupils),
+  ]
+
+  if has_recaps { cells.push(mean(traffic.recaps, pupils)) }
+  cells + [
     traffic.most_texts.with_commas(),
     if traffic.replies == 0 { "-" } else { percent(F64(traffic.unmatched) / F64(traffic.replies)) },
   ]

@@ -6,6 +6,7 @@ const traffic = Traffic {
   questions: 45,
   feedback: 32,
   reminders: 7,
+  recaps: 0,
   most_texts: 9,
   replies: 40,
   unmatched: 5,
@@ -42,7 +43,7 @@ test "each figure is in its own column" {
     outcomes: outcomes_of(5, [0.456, 0.5, 0.6], [0.456, 0.5, 0.6]),
   }
 
-  expect section("Some", group).lines() == [
+  expect section("Some", group, has_recaps: false).lines() == [
     "Some (12.3 phone evenings on average)",
     "Schedule  Recall  Questions  Feedback  Reminders  Most  Unmatched",
     "no texts   10.0%",
@@ -50,6 +51,18 @@ test "each figure is in its own column" {
     "boxes      50.0%        4.5       3.2        0.7     9      12.5%",
     "adaptive   60.0%        4.5       3.2        0.7     9      12.5%",
     "Too few pupils to tell the schedules apart.",
+  ]
+
+  outcomes = group.outcomes.map(outcome => {
+    Outcome { ..outcome, traffic: Traffic { ..traffic, recaps: 10 * Int(outcome.kind) } }
+  })
+
+  expect section("Some", Group { ..group, outcomes }, has_recaps: true).lines()[1..6] == [
+    "Schedule  Recall  Questions  Feedback  Reminders  Recaps  Most  Unmatched",
+    "no texts   10.0%",
+    "fixed      45.6%        4.5       3.2        0.7     0.0     9      12.5%",
+    "boxes      50.0%        4.5       3.2        0.7     1.0     9      12.5%",
+    "adaptive   60.0%        4.5       3.2        0.7     2.0     9      12.5%",
   ]
 }
 
