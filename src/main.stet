@@ -35,6 +35,7 @@ data Options {
   choices: Choices = 4,  // the choices in each question, which set the chance of a lucky guess
   remind_after: Text = "3",  // days from an unanswered question to its reminder, or never
   move_on_after: Text = "7",  // days from an unanswered question to the next question
+  recaps: Bool,  // also text a recap on the morning of each lesson, while the allowance lasts
   price: Text?,  // the cost of one text (0.01 to 1000000) (1 by default)
   budget: Text?,  // the most that a pupil may cost on average (0 to 1000000)
   target: Percent?,  // the exam recall wanted, for everyone and for those with the least access
@@ -79,6 +80,7 @@ fn read_request(options: Options) -> Request {
       arguments.reminder_waits(options.remind_after),
       arguments.move_on_waits(options.move_on_after),
       options.choices,
+      has_recaps: options.recaps,
     ),
     output: read_output(options),
   }

@@ -637,3 +637,170 @@ test "a wrong budget or target is refused, and so is either with --diary" with s
     }
   })
 }
+
+const staggered_topics = "Division,,16,2026-12-05\nFractions,Division,10,\n"
+  + "Decimals,Fractions,14,2027-01-07\nRatio,Fractions,8,2027-01-09\n"
+
+test "each lesson in the term gets a recap, which moves no wait" with scenarios {
+  in_turn = """
+    2027-01-04  service  sends a recap of Fractions
+                service  sends question 1 (Division)
+    2027-01-07  service  sends a recap of Decimals
+                service  sends a reminder of question 1 (Division)
+    2027-01-09  service  sends a recap of Ratio
+    2027-01-11  service  sends question 2 (Fractions)
+    2027-01-14  service  sends a reminder of question 2 (Fractions)
+    Sent 7 of 100 texts. Expected exam recall is 0.0%.
+    """
+  adaptive = """
+    2027-01-04  service  sends a recap of Fractions
+                service  sends question 1 (Division)
+    2027-01-07  service  sends a recap of Decimals
+                service  sends a reminder of question 1 (Division)
+    2027-01-09  service  sends a recap of Ratio
+    2027-01-11  service  sends question 2 (Decimals)
+    2027-01-14  service  sends a reminder of question 2 (Decimals)
+    Sent 7 of 100 texts. Expected exam recall is 0.0%.
+    """
+  options = "--exam 2027-01-16 --allowance 100 {silent} --recaps"
+  expect_diaries(staggered_topics, options, 1, [in_turn, in_turn, adaptive])
+}
+
+test "recaps aren't put off by the day's share of texts, but questions count them" with scenarios {
+  in_turn = """
+    2027-01-04  service  sends a recap of Place value
+                service  sends a recap of Multiplication
+                service  sends a recap of Division
+    2027-01-12  service  sends question 1 (Place value)
+    2027-01-15  service  sends a reminder of question 1 (Place value)
+    2027-01-19  service  sends question 2 (Multiplication)
+    2027-01-22  service  sends a reminder of question 2 (Multiplication)
+    Sent 7 of 10 texts. Expected exam recall is 0.0%.
+    """
+  adaptive = """
+    2027-01-04  service  sends a recap of Place value
+                service  sends a recap of Multiplication
+                service  sends a recap of Division
+    2027-01-12  service  sends question 1 (Multiplication)
+    2027-01-15  service  sends a reminder of question 1 (Multiplication)
+    2027-01-19  service  sends question 2 (Place value)
+    2027-01-22  service  sends a reminder of question 2 (Place value)
+    Sent 7 of 10 texts. Expected exam recall is 0.0%.
+    """
+  rows = "Place value,,30,\nMultiplication,Place value,24,\nDivision,Multiplication,16,\n"
+  options = "--exam 2027-01-24 --allowance 10 {silent} --recaps"
+  expect_diaries(rows, options, 1, [in_turn, in_turn, adaptive])
+}
+
+test "a recap waits for the phone, and teaches unless it's overlooked" with scenarios {
+  (overlooked, recall) = each((0, "46.8"), (100, "17.1"))
+  shown = """
+    2027-01-04  service  sends a recap of Fractions
+    2027-01-09  pupil    has the phone
+    2027-01-11  pupil    has the phone
+    Sent 1 of 2 texts. Expected exam recall is {recall}%.
+    """
+  options = "--exam 2027-01-12 --allowance 2 --least-access 30 --most-access 30 "
+    + "--overlooked {overlooked} --recaps"
+  expect_diaries("Fractions,,10,\n", options, 7, [shown, shown, shown])
+}
+
+test "a recap goes ahead of a late reply" with scenarios {
+  shown = """
+    2027-01-04  service  sends question 1 (Fractions)
+    2027-01-07  service  sends a reminder of question 1 (Fractions)
+                pupil    has the phone
+                pupil    guesses wrong on question 1, and the reply takes 1 day
+    2027-01-08  service  sends a recap of Decimals
+                service  gets a reply to 1, and marks question 1 wrong
+                service  sends feedback on question 1
+                service  sends question 2 (Decimals)
+    Sent 5 of 100 texts. Expected exam recall is 38.5%.
+    """
+  rows = "Fractions,,10,2027-01-01\nDecimals,Fractions,14,2027-01-08\n"
+  options =
+    "--exam 2027-01-10 --allowance 100 --least-access 30 --most-access 30 --late 100 " + "--recaps"
+  expect_diaries(rows, options, 8, [shown, shown, shown])
+}
+
+test "recaps never take a pupil over the allowance" with scenarios {
+  shown = """
+    2027-01-04  service  sends a recap of Fractions
+    2027-01-07  service  sends a recap of Decimals
+    Sent 2 of 2 texts. Expected exam recall is 0.0%.
+    """
+  options = "--exam 2027-01-16 --allowance 2 {silent} --recaps"
+  expect_diaries(staggered_topics, options, 1, [shown, shown, shown])
+}
+
+fn expect_with_recaps(options: Str, shown: Str) {
+  with_tool(() => {
+    write_file("t.csv", header + staggered_topics)
+    command = "t.csv --start 2027-01-04 --exam 2027-01-16 --allowance 100 {options} {silent} "
+      + "--pupils 10 --recaps"
+    expect run_command(command) == CommandResult { stdout: shown }
+  })
+}
+
+test "the report has a column for recaps, and Most includes them" with scenarios {
+  shown = """
+    4 topics, 12 days from 2027-01-04 to the exam on 2027-01-16, at most 100 texts a pupil
+
+    Everyone: 10 pupils (0.0 phone evenings on average)
+    Schedule  Recall  Questions  Feedback  Reminders  Recaps  Most  Unmatched
+    no texts    0.0%
+    fixed       0.0%        2.0       0.0        2.0     3.0     7          -
+    boxes       0.0%        2.0       0.0        2.0     3.0     7          -
+    adaptive    0.0%        2.0       0.0        2.0     3.0     7          -
+    Too few pupils to tell the schedules apart.
+
+    Least phone access: 10 pupils, with the phone on at most 0 evenings (0.0 phone evenings on average)
+    Schedule  Recall  Questions  Feedback  Reminders  Recaps  Most  Unmatched
+    no texts    0.0%
+    fixed       0.0%        2.0       0.0        2.0     3.0     7          -
+    boxes       0.0%        2.0       0.0        2.0     3.0     7          -
+    adaptive    0.0%        2.0       0.0        2.0     3.0     7          -
+    Too few pupils to tell the schedules apart.
+
+    Recall is the expected share of topics recalled in the exam, without guessing. Texts are the mean
+    for a pupil, and Most is the largest total that any pupil was sent. Unmatched replies are repeats,
+    or lack a number and are ambiguous. A ± is a 95% margin for the luck of the draw. It doesn't cover
+    wrong assumptions: these pupils are invented.
+
+    """
+  expect_with_recaps("", shown)
+}
+
+test "every plan's cost includes its recaps" with scenarios {
+  shown = """
+    4 topics, 12 days from 2027-01-04 to the exam on 2027-01-16, at 0.80 a text
+
+    Everyone: 10 pupils (0.0 phone evenings on average)
+    Least phone access: 10 pupils, with the phone on at most 0 evenings (0.0 phone evenings on average)
+    Schedule  Allowance  Remind  Move on  Cost  Everyone  Least access  Unbeaten
+    no texts          -       -        -  0.00      0.0%          0.0%       yes
+    fixed           100   never        7  4.00      0.0%          0.0%        no
+    boxes           100   never        7  4.00      0.0%          0.0%        no
+    adaptive        100   never        7  4.00      0.0%          0.0%        no
+    fixed           100       3        7  5.60      0.0%          0.0%        no
+    boxes           100       3        7  5.60      0.0%          0.0%        no
+    adaptive        100       3        7  5.60      0.0%          0.0%        no
+    """
+  expect_with_recaps("--remind-after 3,never --price 0.80", "{shown}\n\n{plans_legend}\n")
+}
+
+test "--recaps leaves the wording of a recommendation alone" with scenarios {
+  with_tool(() => {
+    lines = run_four_topics("--allowance 4 --pupils 120 --budget 4 --recaps").stdout
+      .lines()
+      .map(line => "{line}")
+    expect lines.has("Recommended: fixed with --allowance 4 --remind-after 3 --move-on-after 7")
+  })
+}
+
+test "--recaps takes no value, and is in the help" with scenarios {
+  with_tool(() => {
+    expect_options_refused("{usual} --recaps=yes", "--recaps")
+    expect run_command("--help").stdout.contains("\n  --recaps  ")
+  })
+}
