@@ -110,6 +110,10 @@ fn one_pupil(setup: Setup, silent: Setup, number: Int) -> Group {
 }
 
 fn traffic_of(run: Term) -> Traffic {
+  // No text is left out of the count that a plan's cost comes from.
+  claim result.questions + result.feedback + result.reminders + result.recaps
+    == run.tutor.outbox.sent.size
+
   sent = run.tutor.outbox.sent
   book = run.tutor.markbook
   Traffic {

@@ -73,6 +73,21 @@ pub type Tutor {
     }
   }
 
+  // No recap is sent twice, or on any day but that of its lesson, or by a service that has none.
+  claim every later in 0..@outbox.sent.size {
+    every earlier in 0..later {
+      if @outbox.sent[later] is :recap(_) { @outbox.sent[earlier] != @outbox.sent[later] }
+    }
+  }
+  claim every method {
+    every at in (old @outbox).sent.size..@outbox.sent.size {
+      if @outbox.sent[at] is :recap(topic) { @course.topics[topic].lesson_day == @today }
+    }
+  }
+  claim every message in @outbox.sent {
+    if message is :recap(topic) { @service.has_recaps and not @recaps_to_come.has(topic) }
+  }
+
   // A text that has been sent counts against the allowance for good.
   claim every method { @outbox.sent.starts_with(old @outbox.sent) }
 
@@ -113,6 +128,13 @@ pub fn Tutor.start_day(edit self, day: Day) {
   require @today <= day < @course.days
   claim @today == day
 
+  // Each of the day's recaps is sent, unless the allowance is spent.
+  claim if @service.has_recaps and @outbox.room() >= 1 {
+    every topic in old @recaps_to_come {
+      if @course.topics[topic].lesson_day == day { @outbox.sent.has(:recap(topic)) }
+    }
+  }
+
   @today = day
   @schedule.start_day(@course, day)
   if @service.has_recaps { @send_recaps() }
@@ -120,6 +142,11 @@ pub fn Tutor.start_day(edit self, day: Day) {
 
 // Recaps don't wait for today's share of texts, but none goes once the whole allowance is spent.
 fn Tutor.send_recaps(edit self) {
+  proved require @service.has_recaps
+
+  // The waits, the holds and the schedule are left as they were.
+  claim identical(self, Tutor { ..old self, outbox: @outbox, recaps_to_come: @recaps_to_come })
+
   for topic in @recaps_to_come {
     if @course.topics[topic].lesson_day == @today and @outbox.room() >= 1 {
       @outbox.send(:recap(topic))
