@@ -41,6 +41,18 @@ mv out first
 expect_exit 0 "$PROGRAM" many.csv $usual --pupils 20000
 diff first out
 
+# Everyone gets all 40 recaps, or as many as the allowance has room for.
+for allowance in 120 25; do
+  expect_exit 0 "$PROGRAM" many.csv --start 2027-01-04 --exam 2027-03-26 --pupils 20000 \
+    --allowance $allowance --recaps
+  awk -v allowance=$allowance '
+    /^(fixed|boxes|adaptive) / && $6 == (allowance < 40 ? allowance : 40) && $7 <= allowance {
+      good += 1
+    }
+    END { exit good != 6 }
+  ' out || { echo "a recap was lost, or overspent: $(cat out)"; exit 1; }
+done
+
 largest=9223372036854775807
 expect_exit 0 "$PROGRAM" topics.csv --start 2027-01-04 --exam 2127-01-04 --pupils 2 \
   --allowance $largest --choices $largest --remind-after $largest --forgetting $largest \
