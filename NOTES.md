@@ -38,7 +38,6 @@ The owner has settled these:
 10. Every plan is tried on the same pupils and phone evenings, within its own allowance. Its recall
     is just what the ordinary report gives for its settings, whichever other plans are listed.
 11. No pupil is sent a topic's recap twice, or on any day but that of its lesson.
-12. Without `--recaps`, no recap is sent, and no report, diary or table shows a trace of them.
 
 ## Other rules
 - The exam is in the morning, so nothing is sent on its day, and a reply that's due then is lost.

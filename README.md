@@ -85,6 +85,46 @@ Any list, `--price`, `--budget` or `--target` prints this table in place of the 
 used with `--diary`. Write numbers without commas: `1,200` is a list of 1 and 200. Each allowance
 and pair of waits takes about as long as one report.
 
+## Recaps
+
+A pupil who seldom answers gets little feedback. `--recaps` also texts every pupil a recap of each
+lesson in the term, under every schedule and plan:
+
+    tmp/practice examples/maths.csv --start 2027-01-04 --exam 2027-03-26 --allowance 120 --recaps
+
+prints
+
+    12 topics, 81 days from 2027-01-04 to the exam on 2027-03-26, at most 120 texts a pupil
+
+    Everyone: 1,000 pupils (40.0 phone evenings on average)
+    Schedule  Recall  Questions  Feedback  Reminders  Recaps  Most  Unmatched
+    no texts    6.2%
+    fixed      73.6%       42.1      40.5       10.6    12.0   120       6.2%
+    boxes      75.6%       42.2      40.6       10.6    12.0   120       6.2%
+    adaptive   76.2%       42.2      40.6       10.6    12.0   120       6.2%
+    Best: adaptive leads fixed by 2.6 ± 0.6 and boxes by 0.7 ± 0.6 points.
+
+    Least phone access: 255 pupils, with the phone on at most 24 evenings (15.7 phone evenings on average)
+    Schedule  Recall  Questions  Feedback  Reminders  Recaps  Most  Unmatched
+    no texts    6.1%
+    fixed      62.1%       31.3      29.0       11.8    12.0   120       6.6%
+    boxes      62.3%       31.4      29.0       11.8    12.0   119       6.4%
+    adaptive   63.9%       31.8      29.4       11.7    12.0   119       6.4%
+    Best: adaptive leads fixed by 1.8 ± 1.4 and boxes by 1.6 ± 1.5 points.
+
+and a few lines that explain the columns.
+
+- A recap goes on the morning of its lesson, before any other text. Several on one day go in the
+  pupil's starting order. A topic taught before the term has none.
+- It asks for no reply, moves no wait or hold, and the schedule doesn't hear of it. A pupil reads it
+  just like feedback on that topic.
+- **Recaps come out of the allowance,** so they can leave room for fewer questions. They don't wait
+  for the day's share of it, but none is sent once it's all spent. If the Recaps column is below
+  the number of lessons in the term, that's why.
+
+Most, the diary's total and a plan's cost all include recaps, and the "no texts" rows have none. A
+recommendation doesn't repeat `--recaps`, so add it when you copy the plan's options.
+
 ## The topics
 
 A CSV file, with the rows in any order:
@@ -102,7 +142,7 @@ A CSV file, with the rows in any order:
 ## What's simulated
 
 **Pupils.** The chance of recalling a topic halves every half-life. Each pupil's half-lives scatter
-around the staff's. A lesson or a feedback text teaches part of what's missing, and less if a
+around the staff's. A lesson, feedback or a recap teaches part of what's missing, and less if a
 prerequisite is weak. Recalling an answer restores the topic and lengthens its half-life, the more
 so the harder it was. A pupil who can't recall guesses. Texts wait until the pupil has the phone,
 some are overlooked, and some replies arrive days late. NOTES.md has the numbers.
@@ -130,7 +170,7 @@ numbers.
 ## What's proved and what's tested
 
 **Proved,** for every run that finishes:
-- No pupil is sent more texts than the allowance, counting feedback and reminders.
+- No pupil is sent more texts than the allowance, counting feedback, reminders and recaps.
 - A schedule hears only of replies that have arrived. The service sends just the texts that it would
   send with no pupil at all, if it were handed the starting order, and then each reply once, on the
   day that it's due. The schedule is told of each match as it was marked, and dated that day. What a
@@ -144,8 +184,10 @@ numbers.
   reply that names an open question is matched to it, however late in the term, and later ones
   change no mark. A reply with no number can be matched to the wrong question.
 - A matched reply gets one feedback text, unless the allowance is spent.
-- No question, reminder or feedback is sent before its topic's lesson. Reading the lessons' dates is
-  only tested.
+- No text is sent before its topic's lesson. Reading the lessons' dates is only tested.
+- No pupil is sent a topic's recap twice, or on any day but that of its lesson, or by a service
+  without recaps. Sending the day's recaps leaves the waits, the holds and the schedule as they
+  were. Their order, and that no lesson is missed while the allowance lasts, are only tested.
 - No pupil is sent a new question on a topic while one that was sent less than 14 days before has no
   reply matched to it. That the hold ends when it should is only tested.
 - On an evening without the phone, a pupil reads and answers nothing.
@@ -157,8 +199,8 @@ numbers.
   waits. A schedule's row is worked out from the same comparison as the report for its settings,
   whichever other plans are listed. Combining the lists, taking the right figures from that
   comparison, the recalls for no texts, and that every plan has the same two groups are only tested.
-- A cost is the price times the mean of the texts counted, rounded up to the cent. Counting them is
-  only tested.
+- A cost is the price times the mean of the texts counted, rounded up to the cent. A pupil's count
+  has every text that was sent. Adding up the pupils' counts is only tested.
 
 The proofs start from the topics and options once they've been read, and stop before anything is
 printed. They don't say that a question is ever asked or answered, which is only tested.
@@ -168,7 +210,7 @@ call the pupil's code. Nothing reads the clock or the machine's random numbers.
 
 **Only tested:**
 - Reading the topics and the options, that the rows' order makes no difference, and the exit codes.
-- The memory model, and how pupils are invented, guess, overlook texts and reply late.
+- The memory model, and how pupils are invented, guess, read recaps, overlook texts and reply late.
 - When questions and reminders go, and which topic each schedule picks. The adaptive one is compared
   with a plain model.
 - That each starting order has the chance that it should, and that renaming topics doesn't move the
