@@ -169,54 +169,58 @@ numbers.
 
 ## What's proved and what's tested
 
-**Proved,** for every run that finishes:
-- No pupil is sent more texts than the allowance, counting feedback, reminders and recaps.
-- A schedule hears only of replies that have arrived. The service sends just the texts that it would
-  send with no pupil at all, if it were handed the starting order, and then each reply once, on the
-  day that it's due. The schedule is told of each match as it was marked, and dated that day. What a
-  pupil puts in a reply, what the schedule makes of it, and that the starting order says nothing
-  about the pupil are only tested.
-- Every schedule, and sending nothing, is tried on the same pupil: the same phone evenings, aptitude
-  and starting half-lives. The luck of each guess or delay can differ. Each schedule is credited
-  with its own term's recall for that pupil. Adding up the pupils is only tested.
-- For one pupil, the service is handed the same starting order under every schedule.
-- Each reply is matched to at most one question, and never to one other than it names. The first
-  reply that names an open question is matched to it, however late in the term, and later ones
-  change no mark. A reply with no number can be matched to the wrong question.
-- A matched reply gets one feedback text, unless the allowance is spent.
-- No text is sent before its topic's lesson. Reading the lessons' dates is only tested.
-- No pupil is sent a topic's recap twice, or on any day but that of its lesson, or by a service
-  without recaps. Sending the day's recaps leaves the waits, the holds and the schedule as they
-  were. Their order, and that no lesson is missed while the allowance lasts, are only tested.
-- No pupil is sent a new question on a topic while one that was sent less than 14 days before has no
-  reply matched to it. That the hold ends when it should is only tested.
-- On an evening without the phone, a pupil reads and answers nothing.
-- A recommended plan never costs more than the budget or leaves either group short of the target, by
-  the table's figures. No listed plan is a better choice, and no earlier row is as good. None is
-  recommended only if none would do, or if a group has no margins.
-- A plan is called unbeaten just when no other row beats it.
-- The table has one row for no texts, and one for each schedule under each allowance and pair of
-  waits. A schedule's row is worked out from the same comparison as the report for its settings,
-  whichever other plans are listed. Combining the lists, taking the right figures from that
-  comparison, the recalls for no texts, and that every plan has the same two groups are only tested.
-- A cost is the price times the mean of the texts counted, rounded up to the cent. A pupil's count
-  has every text that was sent. Adding up the pupils' counts is only tested.
+**Proved,** for every run that finishes. The proofs start once the topics and options have been
+read, and stop before anything is printed. They don't say that a question is ever asked or answered.
 
-The proofs start from the topics and options once they've been read, and stop before anything is
-printed. They don't say that a question is ever asked or answered, which is only tested.
+For each pupil:
+- No more texts are sent than the allowance, counting feedback, reminders and recaps.
+- No text about a topic is sent before its lesson.
+- The service knows nothing of the pupil but the starting order and the replies that have arrived.
+  It gets each reply once, on the day that it arrives, and then tells the schedule its mark, if any.
+- Every schedule, and sending nothing, is tried on the same pupil: the same phone evenings,
+  aptitude, starting half-lives and starting order. The luck of each guess or delay can differ. Each
+  schedule is credited with the exam recall that it led to.
+- Each reply is matched to at most one question, and no question is marked twice. A reply with a
+  number is matched to that question if it's still unanswered, and never to another. A reply with no
+  number can be matched to the wrong question.
+- A matched reply gets one feedback text, unless the allowance is spent.
+- A topic isn't asked again within 14 days of a question on it, unless a reply has been matched to
+  that question. That the hold ends when it should is only tested.
+- A recap goes only with `--recaps`, only on the day of its lesson, and never twice. Sending one
+  changes no wait, hold or schedule, but it does use a text, so a question may go later or not at
+  all. The recaps' order, and that every lesson gets one while the allowance lasts, are only tested.
+- On an evening without the phone, the pupil reads and answers nothing.
+
+For the table of plans:
+- It has one row for no texts, and one for each schedule under each allowance and pair of waits.
+  A schedule's row comes from the same simulation as the report for its settings, whichever other
+  plans are listed. Making the combinations from your lists is only tested.
+- A cost is the price times the mean texts for a pupil, rounded up to the cent, and no kind of text
+  is left out.
+- A plan is called unbeaten if, and only if, no other row beats it.
+- A recommended plan is within the budget, and reaches the target in both groups. No listed plan is
+  a better choice, and a full tie goes to the earlier row. If any plan would do, one is recommended,
+  unless a group is too small to have margins.
+
+**The figures themselves are only tested.** That covers adding up the pupils, crediting each
+schedule with its own texts, putting the right figures in each row, and every margin. So "unbeaten"
+and the recommendation are proved to follow from the table's figures, and are only as good as those.
+The margin on least-access recall is known to be too narrow, especially in a short term
+(REVIEWS.md), so try a few `--seed`s before you rely on a `--target`.
 
 **Checked by the compiler:** a pupil's memory is private, and the tutor and its schedules may not
 call the pupil's code. Nothing reads the clock or the machine's random numbers.
 
-**Only tested:**
+**Also only tested:**
 - Reading the topics and the options, that the rows' order makes no difference, and the exit codes.
 - The memory model, and how pupils are invented, guess, read recaps, overlook texts and reply late.
 - When questions and reminders go, and which topic each schedule picks. The adaptive one is compared
   with a plain model.
-- That each starting order has the chance that it should, and that renaming topics doesn't move the
-  verdict.
-- Who is in the least-access group, and that its section shows those pupils' own figures.
-- The report's figures, margins and verdicts, the diary, and that a command repeats its report.
+- That each starting order has the chance that it should and says nothing about the pupil, and that
+  renaming topics doesn't move the verdict.
+- Who is in the least-access group, that it's the same for every plan, and that its section shows
+  those pupils' own figures.
+- The report's verdicts, the diary, and that a command repeats its report.
 - The order and layout of the table of plans, and the wording of its recommendation.
 - That the examples above print what they show.
 
