@@ -62,3 +62,43 @@ These are known gaps, which README.md or NOTES.md names. Each was tried, with `-
   day of the exam. Also a sheet through a pipe, and output to a full disk.
 - The options at their limits, and malformed lists and prices. Nothing panicked.
 - Size: 500 topics over 326 days took 2 s, and a term of 45 years took under 1 s.
+
+## 2027-01-09, second review, at c5fb0d1
+No new bug was found. The code hasn't changed since the review above, so its bug and its four
+questions still stand. This one looked where that one didn't: at the pupils' memory, adaptive's
+choices, the verdicts and the budget.
+
+### For the owner to decide
+Both follow the ticket's rules for `--budget`. Each was tried on examples/maths.csv, with
+`--start 2027-01-04 --exam 2027-03-26`.
+1. **A budget alone can recommend a much dearer plan for next to no gain in least-access recall.**
+   README.md says that margins don't count there, but the output doesn't.
+   `--allowance 120,180,240,480 --move-on-after 1 --budget 300` recommends adaptive with 480 texts,
+   at 234.77 a pupil for 75.6% ± 2.2. With 180 texts, it costs 166.81 for 75.1% ± 2.2. So it advises
+   spending 41% more, for a gain that's 0.2 points with 300,000 pupils (1.2 for everyone). Should
+   it prefer, or mention, a cheaper plan that's that close?
+2. **A cost has no margin, so a recommended plan can really be a little over the budget.**
+   `--allowance 120,480 --budget 132` recommends adaptive with 480 texts, at 131.88. With a million
+   pupils that plan costs 133.08, and isn't recommended. Over 200 seeds, its cost runs from 129.67
+   to 136.44. Should the cost have a margin, as the recalls do?
+
+### What else was tried, with nothing wrong
+- **Memory.** A separate simulation of the whole term, with its own random numbers, ran 200 random
+  courses and settings. Its 2,400 recalls and costs agree with the program's, within the luck of the
+  draw. It took its formulas from NOTES.md and the code, so it says nothing about real pupils.
+- **Adaptive.** In those courses' diaries, each of 16,298 questions was on a topic with the highest
+  expected gain, worked out again from the marks that had arrived.
+- **Verdicts.** On 100 settings, with groups on both sides of 30 pupils, the leads, the margins and
+  "Best" agree with the pupils' diaries. On nine settings with 200 seeds each, at most 7% of the
+  leads missed the figure for 400,000 pupils by more than their margin plus 0.1 for rounding. The
+  exception was 10%, for the least-access group of 120 pupils with `--least-access 0` and
+  `--most-access 10`.
+- **Without `--recaps`,** 400 random commands print just what the build from before recaps prints.
+- **Luck.** The table is the same on 1, 2 and 4 cores. Of 840 pupils from 21 neighbouring seeds, no
+  two have the same phone evenings.
+- **Input.** Numbers and dates in other spellings (`1_000`, `0x10`, `1,50`, `60%`, `04/01/2027`, a
+  spreadsheet's day number), short rows, CR line ends and Windows-1252 are refused. An option that's
+  given twice takes its last value. Also a link, a loop of links, a folder, a sheet replaced during
+  a run, the report piped back in, and a closed output.
+- **Size.** A million pupils took 33 s and 13 MB. 100 topics that each need all the earlier ones took
+  2 s. A chain of 100,000 topics with 4 pupils, or a circle of them, took under 1 s.
