@@ -1,4 +1,6 @@
-import ./pupil { Population }
+import ./phone_model
+import ./pupil { Percent, Population }
+import ./report
 import ./samples { course_of, usual_setup }
 import ./term { Event }
 
@@ -62,4 +64,36 @@ test "if everyone has the same access, everyone has the least" {
   usual = short_term()
   population = Population { ..usual.population, least_access: access, most_access: access }
   expect compare(Setup { ..usual, population }, 8).least_access.pupils == 8
+}
+
+type Few = Int where 1 <= it <= 40
+
+// The number of evenings in the report's heading for the least-access pupils.
+fn limit_shown(setup: Setup, comparison: Comparison) -> Int {
+  text = report.render(setup, comparison)
+  rest = text.cut_text("with the phone on at most ").1 else panic("there's a heading")
+  rest.cut(' ').0.to_int() else panic("it has a number")
+}
+
+test "every run has the same limit, unless nobody is within it, and its group is all who are" (
+  days: Few,
+  access: [Percent; 2],
+  runs: [(Int, Few); 4],
+) {
+  [least_access, most_access] = access.sorted() else panic("there are two")
+  usual = usual_setup(course_of("A,,9,\n", days), 6)
+  population = Population { ..usual.population, least_access, most_access }
+  var limits = phone_model.allowed_limits(days, least_access, most_access)
+  for (seed, pupils) in runs {
+    setup = Setup { ..usual, population, seed }
+    numbers = List.filled_by(pupils, at => Int(at) + 1)
+    evenings = numbers.map(number => term.run(setup, :fixed, number).phone_evenings())
+    comparison = compare(setup, pupils)
+    shown = limit_shown(setup, comparison)
+
+    // One of the allowed limits has to explain all of the runs.
+    limits.retain(limit => shown == max(limit, evenings.sorted()[0]))
+    expect not limits.is_empty()
+    expect_group(comparison.least_access, setup, numbers.filter(n => evenings[n - 1] <= shown))
+  }
 }
