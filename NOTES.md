@@ -18,8 +18,9 @@ The owner has settled these:
   of the schedules is only as good as that model.
 - **Prerequisites hold no question back,** since that would lock pupils who seldom have the phone
   out of the later topics. A weak prerequisite makes a topic harder to learn.
-- **"The least phone access" is the lowest quarter** of the pupils by phone evenings, and anyone who
-  ties with them.
+- **"The least phone access" is every pupil whose phone evenings are within a limit.** That's the
+  fewest evenings that take in a quarter of all the pupils who could be invented with the term's
+  length, `--least-access` and `--most-access`. A share from 24% to 26% may count either way.
 
 ## Rules that must always hold
 1. No pupil is sent more texts than the allowance, counting feedback, reminders and recaps.
@@ -38,6 +39,8 @@ The owner has settled these:
 10. Every plan is tried on the same pupils and phone evenings, within its own allowance. Its recall
     is just what the ordinary report gives for its settings, whichever other plans are listed.
 11. No pupil is sent a topic's recap twice, or on any day but that of its lesson.
+12. Neither the seed nor the number of pupils moves the least-access limit, unless nobody is within
+    it. The group is exactly the pupils within it.
 
 ## Other rules
 - The exam is in the morning, so nothing is sent on its day, and a reply that's due then is lost.

@@ -147,6 +147,12 @@ prerequisite is weak. Recalling an answer restores the topic and lengthens its h
 so the harder it was. A pupil who can't recall guesses. Texts wait until the pupil has the phone,
 some are overlooked, and some replies arrive days late. NOTES.md has the numbers.
 
+**The least-access group** is every pupil whose phone evenings are within a limit, which its heading
+gives. The limit is the fewest evenings that take in a quarter of all the pupils who could be
+invented. It depends only on the term's length, `--least-access` and `--most-access`, so every seed
+describes the same kind of pupil, and a run's own group may be under a quarter. If none of a run's
+pupils is within the limit, it rises to the fewest evenings that any has.
+
 **The service** sends one multiple-choice question at a time. A reply brings feedback, and then the
 next question. Silence brings one reminder, and later a new question. The allowance is released
 evenly over the term, and what's unspent carries over. An unanswered question holds its topic back
@@ -191,6 +197,11 @@ For each pupil:
   all. The recaps' order, and that every lesson gets one while the allowance lasts, are only tested.
 - On an evening without the phone, the pupil reads and answers nothing.
 
+For the least-access group:
+- A run's pupils move the limit only if none is within it, and then to the fewest evenings that any
+  has. Nobody over the limit is in the group, and it counts everyone who's within it. Working out
+  the limit, and pooling the pupils by their phone evenings beforehand, are only tested.
+
 For the table of plans:
 - It has one row for no texts, and one for each schedule under each allowance and pair of waits.
   A schedule's row comes from the same simulation as the report for its settings, whichever other
@@ -205,8 +216,7 @@ For the table of plans:
 **The figures themselves are only tested.** That covers adding up the pupils, crediting each
 schedule with its own texts, putting the right figures in each row, and every margin. So "unbeaten"
 and the recommendation are proved to follow from the table's figures, and are only as good as those.
-The margin on least-access recall is known to be too narrow, especially in a short term
-(REVIEWS.md), so try a few `--seed`s before you rely on a `--target`.
+In two short terms, both recalls' margins are tested against a million pupils, over 200 seeds.
 
 **Checked by the compiler:** a pupil's memory is private, and the tutor and its schedules may not
 call the pupil's code. Nothing reads the clock or the machine's random numbers.
@@ -218,8 +228,8 @@ call the pupil's code. Nothing reads the clock or the machine's random numbers.
   with a plain model.
 - That each starting order has the chance that it should and says nothing about the pupil, and that
   renaming topics doesn't move the verdict.
-- Who is in the least-access group, that it's the same for every plan, and that its section shows
-  those pupils' own figures.
+- That the least-access limit takes in a quarter of all pupils, by a plain model of the phone. Also
+  that the group is the same for every plan, and that its section shows those pupils' own figures.
 - The report's verdicts, the diary, and that a command repeats its report.
 - The order and layout of the table of plans, and the wording of its recommendation.
 - That the examples above print what they show.

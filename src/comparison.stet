@@ -1,5 +1,6 @@
 // Runs every pupil under every schedule, and adds up the results.
 import parallel
+import ./access
 import ./sample { Sample }
 import ./schedule { Kind }
 import ./term { Setup, Term }
@@ -33,7 +34,8 @@ pub data Group {
   outcomes: List<Outcome>,
 }
 
-pub data Comparison { everyone: Group, least_access: Group }
+// The least-access pupils are those with the phone on at most `evenings_limit` evenings.
+pub data Comparison { everyone: Group, least_access: Group, evenings_limit: Int }
 
 pub fn compare(setup: Setup, pupils: PupilCount) -> Comparison {
   silent = Setup { ..setup, service: Service { ..setup.service, allowance: 0 } }
@@ -49,25 +51,34 @@ pub fn compare(setup: Setup, pupils: PupilCount) -> Comparison {
     },
   )
 
-  rising = pools.values().sorted_by(group => group.most_evenings)
-  least = lowest_quarter(rising.map(group => group.pupils))
-  Comparison { everyone: merged(rising), least_access: merged(rising[..least]) }
+  population = setup.population
+  grouped(
+    pools.values().sorted_by(group => group.most_evenings),
+    access.usual_limit(setup.course.days, population.least_access, population.most_access),
+  )
 }
 
-// Returns how many of the first pools it takes to hold a quarter of the pupils.
-fn lowest_quarter(sizes: [Int]) -> Size {
-  claim result <= sizes.size
-  claim if sizes.sum() > 0 { 4 * sizes[..result].sum() >= sizes.sum() }
-  claim every fewer in 0..result { 4 * sizes[..fewer].sum() < sizes.sum() }
+// Makes the two groups from pools of pupils who have the same number of phone evenings.
+fn grouped(rising: [Group], usual_limit: Int) -> Comparison {
+  proved require every group in rising { rising[0].most_evenings <= group.most_evenings }
 
-  quarter = sizes.sum().ceil_div(4)
-  var held = 0
-  for at, size in sizes {
-    if held >= quarter { return at }
-    held += size
+  // The pupils only move the limit if none is within it, and then to the fewest that any has.
+  claim if any group in rising { group.most_evenings <= usual_limit } {
+    result.evenings_limit == usual_limit
+  } else {
+    result.evenings_limit == rising.map(group => group.most_evenings).min()
   }
 
-  sizes.size
+  // Nobody over the limit is in the group, and nobody within it is left out.
+  claim result.least_access.most_evenings <= result.evenings_limit
+  claim result.least_access.pupils
+    == rising
+      .filter(group => group.most_evenings <= result.evenings_limit)
+      .sum(group => group.pupils)
+
+  evenings_limit = max(usual_limit, rising[0].most_evenings)
+  within = rising.filter(group => group.most_evenings <= evenings_limit)
+  Comparison { everyone: merged(rising), least_access: merged(within), evenings_limit }
 }
 
 fn one_pupil(setup: Setup, silent: Setup, number: Int) -> Group {

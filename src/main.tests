@@ -380,18 +380,18 @@ test "lists print a row for each plan, and waits that come to the same share one
     4 topics, 35 days from 2027-01-04 to the exam on 2027-02-08, at 1.00 a text
 
     Everyone: 120 pupils (16.7 phone evenings on average)
-    Least phone access: 33 pupils, with the phone on at most 9 evenings (5.6 phone evenings on average)
+    Least phone access: 37 pupils, with the phone on at most 10 evenings (6.1 phone evenings on average)
     Schedule  Allowance  Remind  Move on   Cost     Everyone  Least access  Unbeaten
-    no texts          -       -        -   0.00  12.9% ± 1.1   14.6% ± 2.5       yes
-    adaptive         20   never        7  17.27  67.1% ± 3.1   61.4% ± 7.3       yes
-    fixed            20   never        7  17.33  63.6% ± 3.0   57.2% ± 6.7        no
-    boxes            20   never        7  17.40  65.4% ± 3.0   59.5% ± 6.6        no
-    adaptive         20       3        7  18.61  67.0% ± 2.8   58.6% ± 6.3        no
-    fixed            20       3        7  18.63  65.6% ± 2.7   59.2% ± 5.9        no
-    boxes            20       3        7  18.74  64.2% ± 2.6   57.3% ± 5.4        no
-    boxes            20   never        2  18.94  67.0% ± 2.5   64.8% ± 5.9       yes
-    fixed            20   never        2  19.14  67.0% ± 2.5   65.8% ± 6.1       yes
-    adaptive         20   never        2  19.14  69.0% ± 2.7   65.4% ± 6.8       yes
+    no texts          -       -        -   0.00  12.9% ± 1.1   14.7% ± 2.3       yes
+    adaptive         20   never        7  17.27  67.1% ± 3.1   63.2% ± 6.7       yes
+    fixed            20   never        7  17.33  63.6% ± 3.0   58.9% ± 6.3        no
+    boxes            20   never        7  17.40  65.4% ± 3.0   61.2% ± 6.2        no
+    adaptive         20       3        7  18.61  67.0% ± 2.8   60.1% ± 5.8        no
+    fixed            20       3        7  18.63  65.6% ± 2.7   60.3% ± 5.5        no
+    boxes            20       3        7  18.74  64.2% ± 2.6   58.6% ± 5.1        no
+    boxes            20   never        2  18.94  67.0% ± 2.5   66.1% ± 5.4       yes
+    fixed            20   never        2  19.14  67.0% ± 2.5   66.4% ± 5.5       yes
+    adaptive         20   never        2  19.14  69.0% ± 2.7   66.0% ± 6.2       yes
     """
   options = "--allowance 20 --remind-after never,3,9,3 --move-on-after 7,2 --pupils 120 --seed 24"
   expect_plans(options, shown)
@@ -504,21 +504,21 @@ test "a target recommends the cheapest plan that reaches it in both groups" with
     4 topics, 35 days from 2027-01-04 to the exam on 2027-02-08, at 0.80 a text
 
     Everyone: 120 pupils (16.7 phone evenings on average)
-    Least phone access: 33 pupils, with the phone on at most 9 evenings (5.6 phone evenings on average)
+    Least phone access: 37 pupils, with the phone on at most 10 evenings (6.1 phone evenings on average)
     Schedule  Allowance  Remind  Move on   Cost     Everyone  Least access  Unbeaten
-    no texts          -       -        -   0.00  12.9% ± 1.1   14.6% ± 2.5       yes
-    adaptive         20       3        7  14.89  67.0% ± 2.8   58.6% ± 6.3       yes
-    fixed            20       3        7  14.90  65.6% ± 2.7   59.2% ± 5.9       yes
-    boxes            20       3        7  14.99  64.2% ± 2.6   57.3% ± 5.4        no
-    boxes            20   never        2  15.15  67.0% ± 2.5   64.8% ± 5.9       yes
-    fixed            20   never        2  15.31  67.0% ± 2.5   65.8% ± 6.1       yes
-    adaptive         20   never        2  15.31  69.0% ± 2.7   65.4% ± 6.8       yes
-    boxes            40   never        2  22.87  78.4% ± 2.4   68.2% ± 6.2       yes
-    boxes            40       3        7  24.76  81.4% ± 2.5   69.0% ± 6.4       yes
-    adaptive         40       3        7  27.14  84.1% ± 2.4   71.5% ± 6.3       yes
-    fixed            40       3        7  27.29  82.9% ± 2.4   73.2% ± 5.9       yes
-    adaptive         40   never        2  28.20  81.5% ± 2.5   72.5% ± 7.1        no
-    fixed            40   never        2  28.50  79.1% ± 2.5   71.7% ± 6.5        no
+    no texts          -       -        -   0.00  12.9% ± 1.1   14.7% ± 2.3       yes
+    adaptive         20       3        7  14.89  67.0% ± 2.8   60.1% ± 5.8       yes
+    fixed            20       3        7  14.90  65.6% ± 2.7   60.3% ± 5.5       yes
+    boxes            20       3        7  14.99  64.2% ± 2.6   58.6% ± 5.1        no
+    boxes            20   never        2  15.15  67.0% ± 2.5   66.1% ± 5.4       yes
+    fixed            20   never        2  15.31  67.0% ± 2.5   66.4% ± 5.5       yes
+    adaptive         20   never        2  15.31  69.0% ± 2.7   66.0% ± 6.2       yes
+    boxes            40   never        2  22.87  78.4% ± 2.4   69.7% ± 5.8       yes
+    boxes            40       3        7  24.76  81.4% ± 2.5   71.1% ± 6.1       yes
+    adaptive         40       3        7  27.14  84.1% ± 2.4   72.8% ± 5.8       yes
+    fixed            40       3        7  27.29  82.9% ± 2.4   74.4% ± 5.4       yes
+    adaptive         40   never        2  28.20  81.5% ± 2.5   73.5% ± 6.4        no
+    fixed            40   never        2  28.50  79.1% ± 2.5   72.6% ± 5.9        no
     Recommended: boxes with --allowance 40 --remind-after never --move-on-after 2
     """
   options = "--allowance 40,20 --move-on-after 2,7 --price 0.80 --target 62 --pupils 120 --seed 24"
@@ -530,21 +530,21 @@ test "a budget recommends the best plan for the least-access pupils" with scenar
     4 topics, 35 days from 2027-01-04 to the exam on 2027-02-08, at 1.00 a text
 
     Everyone: 120 pupils (16.7 phone evenings on average)
-    Least phone access: 33 pupils, with the phone on at most 9 evenings (5.6 phone evenings on average)
+    Least phone access: 37 pupils, with the phone on at most 10 evenings (6.1 phone evenings on average)
     Schedule  Allowance  Remind  Move on   Cost     Everyone  Least access  Unbeaten
-    no texts          -       -        -   0.00  12.9% ± 1.1   14.6% ± 2.5       yes
-    adaptive         20       3        7  18.61  67.0% ± 2.8   58.6% ± 6.3       yes
-    fixed            20       3        7  18.63  65.6% ± 2.7   59.2% ± 5.9       yes
-    boxes            20       3        7  18.74  64.2% ± 2.6   57.3% ± 5.4        no
-    boxes            20   never        2  18.94  67.0% ± 2.5   64.8% ± 5.9       yes
-    fixed            20   never        2  19.14  67.0% ± 2.5   65.8% ± 6.1       yes
-    adaptive         20   never        2  19.14  69.0% ± 2.7   65.4% ± 6.8       yes
-    boxes            40   never        2  28.59  78.4% ± 2.4   68.2% ± 6.2       yes
-    boxes            40       3        7  30.95  81.4% ± 2.5   69.0% ± 6.4       yes
-    adaptive         40       3        7  33.93  84.1% ± 2.4   71.5% ± 6.3       yes
-    fixed            40       3        7  34.11  82.9% ± 2.4   73.2% ± 5.9       yes
-    adaptive         40   never        2  35.25  81.5% ± 2.5   72.5% ± 7.1        no
-    fixed            40   never        2  35.63  79.1% ± 2.5   71.7% ± 6.5        no
+    no texts          -       -        -   0.00  12.9% ± 1.1   14.7% ± 2.3       yes
+    adaptive         20       3        7  18.61  67.0% ± 2.8   60.1% ± 5.8       yes
+    fixed            20       3        7  18.63  65.6% ± 2.7   60.3% ± 5.5       yes
+    boxes            20       3        7  18.74  64.2% ± 2.6   58.6% ± 5.1        no
+    boxes            20   never        2  18.94  67.0% ± 2.5   66.1% ± 5.4       yes
+    fixed            20   never        2  19.14  67.0% ± 2.5   66.4% ± 5.5       yes
+    adaptive         20   never        2  19.14  69.0% ± 2.7   66.0% ± 6.2       yes
+    boxes            40   never        2  28.59  78.4% ± 2.4   69.7% ± 5.8       yes
+    boxes            40       3        7  30.95  81.4% ± 2.5   71.1% ± 6.1       yes
+    adaptive         40       3        7  33.93  84.1% ± 2.4   72.8% ± 5.8       yes
+    fixed            40       3        7  34.11  82.9% ± 2.4   74.4% ± 5.4       yes
+    adaptive         40   never        2  35.25  81.5% ± 2.5   73.5% ± 6.4        no
+    fixed            40   never        2  35.63  79.1% ± 2.5   72.6% ± 5.9        no
     Recommended: fixed with --allowance 20 --remind-after never --move-on-after 2
     """
   options = "--allowance 20,40 --move-on-after 2,7 --budget 19.14 --pupils 120 --seed 24"
@@ -556,15 +556,15 @@ test "no plan is recommended if those that reach the target cost too much" with 
     4 topics, 35 days from 2027-01-04 to the exam on 2027-02-08, at 0.80 a text
 
     Everyone: 120 pupils (16.7 phone evenings on average)
-    Least phone access: 33 pupils, with the phone on at most 9 evenings (5.6 phone evenings on average)
+    Least phone access: 37 pupils, with the phone on at most 10 evenings (6.1 phone evenings on average)
     Schedule  Allowance  Remind  Move on   Cost     Everyone  Least access  Unbeaten
-    no texts          -       -        -   0.00  12.9% ± 1.1   14.6% ± 2.5       yes
-    adaptive         20       3        7  14.89  67.0% ± 2.8   58.6% ± 6.3       yes
-    fixed            20       3        7  14.90  65.6% ± 2.7   59.2% ± 5.9       yes
-    boxes            20       3        7  14.99  64.2% ± 2.6   57.3% ± 5.4        no
-    boxes            40       3        7  24.76  81.4% ± 2.5   69.0% ± 6.4       yes
-    adaptive         40       3        7  27.14  84.1% ± 2.4   71.5% ± 6.3       yes
-    fixed            40       3        7  27.29  82.9% ± 2.4   73.2% ± 5.9       yes
+    no texts          -       -        -   0.00  12.9% ± 1.1   14.7% ± 2.3       yes
+    adaptive         20       3        7  14.89  67.0% ± 2.8   60.1% ± 5.8       yes
+    fixed            20       3        7  14.90  65.6% ± 2.7   60.3% ± 5.5       yes
+    boxes            20       3        7  14.99  64.2% ± 2.6   58.6% ± 5.1        no
+    boxes            40       3        7  24.76  81.4% ± 2.5   71.1% ± 6.1       yes
+    adaptive         40       3        7  27.14  84.1% ± 2.4   72.8% ± 5.8       yes
+    fixed            40       3        7  27.29  82.9% ± 2.4   74.4% ± 5.4       yes
     No plan reaches the target within the budget.
     """
   options = "--allowance 20,40 --price 0.8 --target 60 --budget 20 --pupils 120 --seed 24"
@@ -576,15 +576,15 @@ test "no texts is recommended if that's enough, ahead of an allowance of 0" with
     4 topics, 35 days from 2027-01-04 to the exam on 2027-02-08, at 1.00 a text
 
     Everyone: 120 pupils (16.7 phone evenings on average)
-    Least phone access: 33 pupils, with the phone on at most 9 evenings (5.6 phone evenings on average)
+    Least phone access: 37 pupils, with the phone on at most 10 evenings (6.1 phone evenings on average)
     Schedule  Allowance  Remind  Move on   Cost     Everyone  Least access  Unbeaten
-    no texts          -       -        -   0.00  12.9% ± 1.1   14.6% ± 2.5       yes
-    fixed             0       3        7   0.00  12.9% ± 1.1   14.6% ± 2.5       yes
-    boxes             0       3        7   0.00  12.9% ± 1.1   14.6% ± 2.5       yes
-    adaptive          0       3        7   0.00  12.9% ± 1.1   14.6% ± 2.5       yes
-    adaptive         20       3        7  18.61  67.0% ± 2.8   58.6% ± 6.3       yes
-    fixed            20       3        7  18.63  65.6% ± 2.7   59.2% ± 5.9       yes
-    boxes            20       3        7  18.74  64.2% ± 2.6   57.3% ± 5.4        no
+    no texts          -       -        -   0.00  12.9% ± 1.1   14.7% ± 2.3       yes
+    fixed             0       3        7   0.00  12.9% ± 1.1   14.7% ± 2.3       yes
+    boxes             0       3        7   0.00  12.9% ± 1.1   14.7% ± 2.3       yes
+    adaptive          0       3        7   0.00  12.9% ± 1.1   14.7% ± 2.3       yes
+    adaptive         20       3        7  18.61  67.0% ± 2.8   60.1% ± 5.8       yes
+    fixed            20       3        7  18.63  65.6% ± 2.7   60.3% ± 5.5       yes
+    boxes            20       3        7  18.74  64.2% ± 2.6   58.6% ± 5.1        no
     Recommended: no texts.
     """
   options = "--allowance 0,20 --target 10 --pupils 120 --seed 24"
@@ -596,12 +596,12 @@ test "a small group has no margins, and then no plan is recommended" with scenar
     4 topics, 35 days from 2027-01-04 to the exam on 2027-02-08, at 0.35 a text
 
     Everyone: 40 pupils (18.5 phone evenings on average)
-    Least phone access: 11 pupils, with the phone on at most 12 evenings (8.2 phone evenings on average)
+    Least phone access: 8 pupils, with the phone on at most 10 evenings (6.9 phone evenings on average)
     Schedule  Allowance  Remind  Move on  Cost     Everyone  Least access  Unbeaten
-    no texts          -       -        -  0.00  13.1% ± 2.0         15.8%       yes
-    boxes            20       3        7  6.63  63.6% ± 5.5         56.8%       yes
-    fixed            20       3        7  6.65  66.1% ± 5.3         63.3%       yes
-    adaptive         20       3        7  6.67  66.5% ± 5.0         62.2%       yes
+    no texts          -       -        -  0.00  13.1% ± 2.0         16.2%       yes
+    boxes            20       3        7  6.63  63.6% ± 5.5         58.1%       yes
+    fixed            20       3        7  6.65  66.1% ± 5.3         65.7%       yes
+    adaptive         20       3        7  6.67  66.5% ± 5.0         59.9%       yes
     Too few pupils to recommend a plan.
     """
   options = "--allowance 20 --price 0.35 --budget 10 --pupils 40"
@@ -610,14 +610,14 @@ test "a small group has no margins, and then no plan is recommended" with scenar
 
 test "a target may be out of reach at any cost" with scenarios {
   with_tool(() => {
-    expect run_four_topics("--allowance 4 --pupils 120 --target 100").stdout
+    expect run_four_topics("--allowance 4 --pupils 120 --seed 24 --target 100").stdout
       .ends_with("\nNo plan reaches the target.\n\n{plans_legend}\n")
   })
 }
 
 test "a budget of 0 buys no texts" with scenarios {
   with_tool(() => {
-    expect run_four_topics("--allowance 4 --pupils 120 --price 0.01 --budget 0").stdout
+    expect run_four_topics("--allowance 4 --pupils 120 --seed 24 --price 0.01 --budget 0").stdout
       .contains("\nRecommended: no texts.\n")
   })
 }
@@ -791,7 +791,7 @@ test "every plan's cost includes its recaps" with scenarios {
 
 test "--recaps leaves the wording of a recommendation alone" with scenarios {
   with_tool(() => {
-    lines = run_four_topics("--allowance 4 --pupils 120 --budget 4 --recaps").stdout
+    lines = run_four_topics("--allowance 4 --pupils 120 --seed 24 --budget 4 --recaps").stdout
       .lines()
       .map(line => "{line}")
     expect lines.has("Recommended: fixed with --allowance 4 --remind-after 3 --move-on-after 7")

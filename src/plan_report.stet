@@ -7,7 +7,7 @@ import ./report
 import ./tutor { Service }
 
 pub fn render(course: Course, price: Price, tried: Table, goal: Goal) -> Text {
-  Comparison { everyone, least_access } = tried.baseline
+  Comparison { everyone, least_access, evenings_limit } = tried.baseline
   var lines: List<List<Text>> = [columns]
   for at, is_unbeaten in plans.unbeaten(tried.rows) {
     lines.push(cells(tried.rows[at], is_unbeaten))
@@ -15,7 +15,7 @@ pub fn render(course: Course, price: Price, tried: Table, goal: Goal) -> Text {
 
   "{report.term_summary(course)}, at {price} a text\n\n"
     + report.group_heading(report.everyone_title(everyone), everyone)
-    + report.group_heading(report.least_access_title(least_access), least_access)
+    + report.group_heading(report.least_access_title(least_access, evenings_limit), least_access)
     + report.format_figures(lines)
     + recommendation(tried.rows, goal)
     + "\n{legend}"

@@ -58,6 +58,7 @@ test "every plan has the groups that head the table, and keeps to its own allowa
   baseline = tabulate(setup, listed, 6, 1).baseline
   for service in listed {
     tried = comparison.compare(Setup { ..setup, service }, 6)
+    expect tried.evenings_limit == baseline.evenings_limit
     for (own, shown) in [
       (tried.everyone, baseline.everyone),
       (tried.least_access, baseline.least_access),

@@ -26,7 +26,7 @@ const most_aptitude = 0.9
 const speed_spread = 0.35
 
 // The chance that an evening just repeats the last, since a phone tends to be away for a stretch.
-const streakiness = 0.3
+pub const streakiness = 0.3
 
 const questions_per_evening = 6
 const longest_delay = 5
@@ -88,6 +88,7 @@ fn uniform(edit luck: random.Rng, low: F64, high: F64) -> F64 { low + (high - lo
 
 fn speed_factor(edit luck: random.Rng) -> F64 { (speed_spread * luck.normal()).exp() }
 
+// src/access.stet works out the chances of this process, so the two have to change together.
 fn phone_evenings(edit luck: random.Rng, access: F64, days: Int) -> List<Bool> {
   var evenings = List<Bool>(), has_phone = luck.chance(access)
   for _ in 0..days {

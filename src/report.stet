@@ -6,11 +6,15 @@ import ./schedule { Kind }
 import ./term { Setup }
 
 pub fn render(setup: Setup, comparison: Comparison) -> Text {
-  Comparison { everyone, least_access } = comparison
+  Comparison { everyone, least_access, evenings_limit } = comparison
   [
     "{term_summary(setup.course)}, at most {setup.service.allowance.with_noun("text")} a pupil\n",
     section(everyone_title(everyone), everyone, setup.service.has_recaps),
-    section(least_access_title(least_access), least_access, setup.service.has_recaps),
+    section(
+      least_access_title(least_access, evenings_limit),
+      least_access,
+      setup.service.has_recaps,
+    ),
     legend,
   ].join("\n")
 }
@@ -30,9 +34,9 @@ pub fn term_summary(course: Course) -> Text {
 
 pub fn everyone_title(group: Group) -> Text { "Everyone: {group.pupils.with_noun("pupil")}" }
 
-pub fn least_access_title(group: Group) -> Text {
+pub fn least_access_title(group: Group, evenings_limit: Int) -> Text {
   "Least phone access: {group.pupils.with_noun("pupil")}, "
-    + "with the phone on at most {group.most_evenings.with_noun("evening")}"
+    + "with the phone on at most {evenings_limit.with_noun("evening")}"
 }
 
 pub fn group_heading(title: Str, group: Group) -> Text {

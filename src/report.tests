@@ -80,14 +80,14 @@ test "the least-access section has those pupils' own figures, and their own verd
   least_access = Group {
     pupils: 30,
     phone_evenings: 90,
-    most_evenings: 5,
+    most_evenings: 4,
     recall_without_texts: Sample.of(0.1),
     outcomes: outcomes_of(15, [0.5, 0.4, 0.3], [0.5, 0.4, 0.3])
       .map(outcome => Outcome { ..outcome, traffic: unanswered }),
   }
 
   setup = usual_setup(course_of("A,,5,\n"), 9)
-  expect render(setup, Comparison { everyone, least_access }) == """
+  expect render(setup, Comparison { everyone, least_access, evenings_limit: 5 }) == """
     1 topic, 30 days from 2027-01-04 to the exam on 2027-02-03, at most 9 texts a pupil
 
     Everyone: 120 pupils (15.0 phone evenings on average)
