@@ -893,3 +893,114 @@ test "if nobody is within the limit, it rises to the fewest evenings that anyone
   options = "--exam 2027-02-08 --allowance 20 --pupils 3 --seed 7"
   expect_output(four_topics, options, shown, report_legend)
 }
+
+const late_lessons =
+  "Fractions,,10,\nArea,,18,2027-03-24\nRatio,,8,2027-03-24\nMoney,,25,2027-03-24\n"
+
+fn run_late_lessons(options: Str) -> List<Text> {
+  write_file("t.csv", header + late_lessons)
+  command = "t.csv --start 2027-01-04 --exam 2027-03-26 --allowance 20 --recaps {options}"
+  run_command(command).stdout.lines().map(line => "{line}")
+}
+
+test "late lessons get their recaps, if the allowance can pay for them" with scenarios {
+  with_tool(() => {
+    lines = run_late_lessons("--pupils 1000")
+    expect lines[5..8].map(row => "{row.words().list()[5]}") == ["4.0", "4.0", "4.0"]
+    expect lines[8].starts_with("Best: boxes leads fixed by 1.0 ")
+  })
+}
+
+test "a recap doesn't take the text that was left for feedback" with scenarios {
+  with_tool(() => {
+    lines = run_late_lessons("--diary 10")
+    marks = lines.count(line => line.contains("marks question"))
+    expect marks > 0 and lines.count(line => line.contains("sends feedback")) == marks
+  })
+}
+
+const late_chain = "Fractions,,10,\nArea,,18,2027-01-22\nVolume,Area,8,2027-01-22\n"
+  + "Density,Volume,25,2027-01-22\n"
+
+test "questions stop when only the recaps' texts are left" with scenarios {
+  shown = """
+    2027-01-04  service  sends a recap of Fractions
+                pupil    has the phone
+    2027-01-09  service  sends question 1 (Fractions)
+    2027-01-10  pupil    has the phone
+                pupil    recalls question 1
+                service  gets a reply to 1, and marks question 1 right
+                service  sends feedback on question 1
+    2027-01-11  pupil    has the phone
+    2027-01-12  pupil    has the phone
+    2027-01-14  service  sends question 2 (Fractions)
+    2027-01-17  pupil    has the phone
+                pupil    guesses wrong on question 2
+                service  gets a reply to 2, and marks question 2 wrong
+                service  sends feedback on question 2
+    2027-01-18  pupil    has the phone
+    2027-01-19  pupil    has the phone
+    2027-01-22  service  sends a recap of Area
+                service  sends a recap of Volume
+                service  sends a recap of Density
+    2027-01-23  pupil    has the phone
+    Sent 8 of 8 texts. Expected exam recall is 89.3%.
+    """
+  expect_diaries(late_chain, "--exam 2027-01-24 --allowance 8 --recaps", 9, [shown, shown, shown])
+}
+
+test "a reply gets no feedback if only the recaps' texts are left" with scenarios {
+  shown = """
+    2027-01-06  service  sends question 1 (Fractions)
+    2027-01-08  service  sends question 2 (Decimals)
+                pupil    has the phone
+                pupil    guesses wrong on question 1
+                service  gets a reply to 1, and marks question 1 wrong
+                service  sends feedback on question 1
+                pupil    guesses wrong on question 2
+                service  gets a reply to 2, and marks question 2 wrong
+    2027-01-09  pupil    has the phone
+    2027-01-15  service  sends a recap of Area
+                service  sends a recap of Volume
+    Sent 5 of 5 texts. Expected exam recall is 36.4%.
+    """
+  rows = "Fractions,,10,2026-12-28\nDecimals,Fractions,14,2026-12-30\n"
+    + "Area,,18,2027-01-15\nVolume,Area,8,2027-01-15\n"
+  options = "--exam 2027-01-16 --allowance 5 --move-on-after 1 --recaps"
+  expect_diaries(rows, options, 1, [shown, shown, shown])
+}
+
+test "with more lessons than texts, the earliest get their recaps and nothing else is sent"
+    with scenarios {
+  shown = """
+    2027-01-04  service  sends a recap of Fractions
+    2027-01-22  service  sends a recap of Area
+                service  sends a recap of Volume
+    Sent 3 of 3 texts. Expected exam recall is 0.1%.
+    """
+  options = "--exam 2027-01-24 --allowance 3 --recaps {silent}"
+  expect_diaries(late_chain, options, 1, [shown, shown, shown])
+}
+
+test "both groups get every recap, under every schedule" with scenarios {
+  shown = """
+    4 topics, 21 days from 2027-01-04 to the exam on 2027-01-25, at most 8 texts a pupil
+
+    Everyone: 1,000 pupils (10.3 phone evenings on average)
+    Schedule  Recall  Questions  Feedback  Reminders  Recaps  Most  Unmatched
+    no texts   44.7%
+    fixed      67.3%        1.7       1.5        0.4     4.0     8       3.4%
+    boxes      67.3%        1.7       1.5        0.4     4.0     8       3.4%
+    adaptive   67.3%        1.7       1.5        0.4     4.0     8       3.3%
+    Too close to call: adaptive leads fixed by 0.1 ± 0.0 and boxes by 0.0 ± 0.0 points.
+
+    Least phone access: 289 pupils, with the phone on at most 6 evenings (3.7 phone evenings on average)
+    Schedule  Recall  Questions  Feedback  Reminders  Recaps  Most  Unmatched
+    no texts   44.3%
+    fixed      61.2%        1.5       1.1        0.7     4.0     8       4.2%
+    boxes      61.2%        1.5       1.1        0.7     4.0     8       4.2%
+    adaptive   61.4%        1.5       1.1        0.7     4.0     8       3.9%
+    Best: adaptive leads fixed by 0.2 ± 0.1 and boxes by 0.2 ± 0.1 points.
+    """
+  expect_output(late_chain, "--exam 2027-01-25 --allowance 8 --recaps", shown, report_legend)
+}
