@@ -28,6 +28,14 @@ pub fn Outbox.new(allowance: Allowance) -> Outbox { Outbox { allowance } }
 
 pub fn Outbox.room(self) -> Int { @allowance - @sent.size }
 
+// Whether the newest text, recaps apart, is a question or a reminder.
+pub spec fn Outbox.is_expecting_reply(self) -> Bool {
+  any at in 0..@sent.size {
+    @sent[at] is :question(_) | :reminder(_)
+      and every later in at + 1..@sent.size { @sent[later] is :recap(_) }
+  }
+}
+
 pub fn Outbox.send(edit self, message: Message) {
   proved require @room() >= 1
   claim @sent == old @sent + [message] and @allowance == old @allowance

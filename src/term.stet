@@ -26,6 +26,13 @@ pub fn run(setup: read Setup, kind: Kind, number: Int) -> Term {
   // The pupil is never sent more than the allowance that the staff set.
   claim result.tutor.outbox.sent.size <= setup.service.allowance
 
+  // With recaps, every lesson in the term gets one, if the allowance has a text for each.
+  spec lessons = starting_order.draw(setup.course, setup.seed, number)
+    .filter(topic => 0 <= setup.course.topics[topic].lesson_day < setup.course.days)
+  claim if setup.service.has_recaps and lessons.size <= setup.service.allowance {
+    every topic in lessons { result.tutor.outbox.sent.has(:recap(topic)) }
+  }
+
   // The tutor ends up exactly like one that had no pupil, and was only handed the pupil's replies,
   // each once and on the day that it arrived. So nothing else about the pupil can have swayed it.
   // It starts from the pupil's drawn order, which is the same under every schedule.

@@ -301,3 +301,42 @@ test "another seed draws other orders" {
   // There are 120 orders, so about 10 pupils should keep theirs by chance.
   expect alike < 25
 }
+
+type LessonDay = Int where -3 <= it < 20
+type Tight = Int where 0 <= it <= 16
+
+// A term with recaps and few texts, whose lessons fall on these days.
+fn Conditions.with_lessons(self, days: [LessonDay], allowance: Tight) -> Setup {
+  usual = Conditions { ..self, has_recaps: true, allowance: u8(allowance) }.setup()
+  rows = List.filled_by(days.size, at => "T{at},,9,{usual.course.date(days[at])}\n")
+  Setup { ..usual, course: course_of(rows.join(""), days: 20) }
+}
+
+test "every lesson gets its recap, or if the texts are too few, the earliest get them all" (
+  conditions: Conditions,
+  days: [LessonDay; 5],
+  allowance: Tight,
+) {
+  setup = conditions.with_lessons(days, allowance)
+  lessons = days.filter(day => day >= 0).sorted()
+  events = run(setup, conditions.kind, 1).events
+  recapped = events.filter_map(((day, event)) => if event is :sent(:recap(_)) { day } else { none })
+  expect recapped == lessons.first_items(allowance).map(day => Day(day))
+  expect events.count(((_, event)) => event is :sent(_)) <= allowance
+}
+
+test "a marked reply only goes without feedback if other feedback has taken its text" (
+  conditions: Conditions,
+  days: [LessonDay; 5],
+  allowance: Tight,
+) {
+  events = run(conditions.with_lessons(days, allowance), conditions.kind, 1).events
+  var is_text_left = false
+  for at, (day, event) in events {
+    if event is :sent(:question(_) | :reminder(_)) { is_text_left = true }
+    if event is :sent(:feedback(_)) { is_text_left = false }
+    if event is :arrived(_, some(mark)) and is_text_left {
+      expect events.get(at + 1) == (day, :sent(:feedback(mark.question)))
+    }
+  }
+}

@@ -88,6 +88,9 @@ pub type Tutor {
     if message is :recap(topic) { @service.has_recaps and not @recaps_to_come.has(topic) }
   }
 
+  // A question or a reminder leaves a text for feedback, and no recap takes it.
+  claim if @outbox.is_expecting_reply() { @outbox.room() >= 1 }
+
   // A text that has been sent counts against the allowance for good.
   claim every method { @outbox.sent.starts_with(old @outbox.sent) }
 
