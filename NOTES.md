@@ -1,17 +1,15 @@
 # Notes
 
 ## Open questions about the spec
-- **Should texts be set aside for the recaps of later lessons?** The ticket for `--recaps` has every
-  pupil sent every recap, but the spec says that the allowance is never exceeded. The allowance
-  wins, so a recap that finds it spent isn't sent. Nothing is set aside, since the ticket has other
-  texts go by the old rules. So a late lesson can lose its recap to earlier questions, even if the
-  allowance is more than the number of lessons.
+None.
 
 The owner has settled these:
 - **A reply with no number is marked,** by the rule below, though a few marks then go to the wrong
   question.
 - **Feedback is set aside for one question,** and not for every open one, so a pupil who answers a
   backlog can run out.
+- **One text is set aside for each recap still to come.** No question, reminder or feedback takes
+  one. With more lessons than texts, the earliest get their recaps, and nothing else is sent.
 - **The allowance is for the whole term.** It counts the texts that the service sends, and not a
   pupil's own replies.
 - **The model of learning and forgetting is invented,** and isn't fitted to real pupils. The ranking
@@ -41,6 +39,8 @@ The owner has settled these:
 11. No pupil is sent a topic's recap twice, or on any day but that of its lesson.
 12. Neither the seed nor the number of pupils moves the least-access limit, unless nobody is within
     it. The group is exactly the pupils within it.
+13. With `--recaps`, every pupil is sent every lesson's recap if the allowance is at least the
+    number of lessons in the term.
 
 ## Other rules
 - The exam is in the morning, so nothing is sent on its day, and a reply that's due then is lost.
@@ -51,10 +51,11 @@ The owner has settled these:
 - Only a reply that's matched to the question ends a hold early, whether it's right or wrong. One
   that's on its way, unmatched or matched to another question doesn't.
 - A held topic keeps its place in turn, its box and its due day.
-- A question or a reminder goes only if today's share of the allowance covers it and one feedback.
-  Feedback may overdraw today's share. A reply gets none if the allowance is spent.
-- A recap may overdraw today's share too, and may take the last text, which a question had left for
-  its feedback. If the allowance runs out among a day's recaps, the first in the starting order go.
+- A question or a reminder goes only if today's share of the allowance covers it and one feedback,
+  and both fit without the texts that are set aside. The share comes from the whole allowance.
+- Feedback may overdraw today's share. A reply gets none if every text is spent or set aside.
+- A recap may overdraw today's share too. If the allowance runs out among a day's recaps, the first
+  in the starting order go.
 - A recap that's waiting behind the evening's seventh question waits with it, as feedback does.
 - No reminder goes if `--remind-after` is `never`, or isn't less than `--move-on-after`. The table
   of plans shows both as `never`, in one row.

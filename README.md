@@ -119,8 +119,9 @@ and a few lines that explain the columns.
 - It asks for no reply, moves no wait or hold, and the schedule doesn't hear of it. A pupil reads it
   just like feedback on that topic.
 - **Recaps come out of the allowance,** so they can leave room for fewer questions. They don't wait
-  for the day's share of it, but none is sent once it's all spent. If the Recaps column is below
-  the number of lessons in the term, that's why.
+  for the day's share of it. One text is set aside for each recap still to come, and no question,
+  reminder or feedback takes it. If the term has more lessons than the allowance has texts, the
+  earliest get their recaps, and nothing else is sent.
 
 Most, the diary's total and a plan's cost all include recaps, and the "no texts" rows have none. A
 recommendation doesn't repeat `--recaps`, so add it when you copy the plan's options.
@@ -189,12 +190,16 @@ For each pupil:
 - Each reply is matched to at most one question, and no question is marked twice. A reply with a
   number is matched to that question if it's still unanswered, and never to another. A reply with no
   number can be matched to the wrong question.
-- A matched reply gets one feedback text, unless the allowance is spent.
+- A matched reply gets one feedback text, unless every text is spent or set aside for a recap. A
+  question or a reminder leaves a text for feedback, and no recap takes it.
 - A topic isn't asked again within 14 days of a question on it, unless a reply has been matched to
   that question. That the hold ends when it should is only tested.
 - A recap goes only with `--recaps`, only on the day of its lesson, and never twice. Sending one
   changes no wait, hold or schedule, but it does use a text, so a question may go later or not at
-  all. The recaps' order, and that every lesson gets one while the allowance lasts, are only tested.
+  all.
+- With `--recaps`, every lesson in the term gets its recap if the allowance has a text for each.
+  The lessons are taken from the pupil's starting order, and that it has every topic once is only
+  tested. So are the recaps' order, and what's sent when there are more lessons than texts.
 - On an evening without the phone, the pupil reads and answers nothing.
 
 For the least-access group:

@@ -130,3 +130,6 @@ fn check_lesson_days(topics: [Topic], exam_day: Day) {
 pub fn Course.date(self, day: Day) -> time.Date {
   @start.plus_days(day) else panic("a course's days lie between dates that the staff gave")
 }
+
+// Whether this topic's lesson falls in the term.
+pub fn Course.is_in_term(self, topic: TopicId) -> Bool { 0 <= @topics[topic].lesson_day < @days }

@@ -1,6 +1,6 @@
 // Steps one pupil through a term. This is the only place where the pupil and the tutor meet: texts
 // go one way through the outbox, and replies go the other once they've arrived.
-import ./course { Course, Day }
+import ./course { Course, Day, TopicId }
 import ./markbook { Mark, Reply, SentReply }
 import ./outbox { Message }
 import ./pupil { Answer, Population, Pupil }
@@ -28,7 +28,7 @@ pub fn run(setup: read Setup, kind: Kind, number: Int) -> Term {
 
   // With recaps, every lesson in the term gets one, if the allowance has a text for each.
   spec lessons = starting_order.draw(setup.course, setup.seed, number)
-    .filter(topic => 0 <= setup.course.topics[topic].lesson_day < setup.course.days)
+    .filter(topic => setup.course.is_in_term(topic))
   claim if setup.service.has_recaps and lessons.size <= setup.service.allowance {
     every topic in lessons { result.tutor.outbox.sent.has(:recap(topic)) }
   }
@@ -63,6 +63,9 @@ pub fn run(setup: read Setup, kind: Kind, number: Int) -> Term {
 
   for day in 0..setup.course.days {
     invariant term.is_in_step(day) and term.is_of(setup, number)
+    invariant if setup.service.has_recaps and lessons.size <= setup.service.allowance {
+      every topic in lessons { term.tutor.is_recap_safe(topic, day) }
+    }
 
     term.run_morning(day)
     term.run_evening(day, setup.service.choices)
@@ -86,6 +89,9 @@ spec fn Term.is_in_step(self, days: Day) -> Bool {
 fn Term.run_morning(edit self, day: Day) {
   proved require 0 <= day < Int.max_value() and @is_in_step(day)
   claim @is_in_step(day + 1) and @pupil.today == day and @pupil.is_same_as(old @pupil)
+  claim every topic: TopicId {
+    if (old @tutor).is_recap_safe(topic, day) { @tutor.is_recap_safe(topic, day + 1) }
+  }
 
   proof replay.transit_splits(@pupil.replies, day)
   @pupil.start_day(day)
@@ -108,6 +114,9 @@ fn Term.run_morning(edit self, day: Day) {
 fn Term.run_evening(edit self, day: Day, choices: Int) {
   proved require 0 <= day < Int.max_value() and @is_in_step(day + 1) and @pupil.today == day
   claim @is_in_step(day + 1) and @pupil.is_same_as(old @pupil)
+  claim every topic: TopicId {
+    if (old @tutor).is_recap_safe(topic, day + 1) { @tutor.is_recap_safe(topic, day + 1) }
+  }
 
   if @pupil.has_phone[day] { @events.push((day, :has_phone)) }
   loop {

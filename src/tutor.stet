@@ -33,7 +33,7 @@ pub type Tutor {
   service: Service,
   schedule: Schedule,
   turns: List<Turn>,             // The topic that has gone longest without a question is first.
-  recaps_to_come: Set<TopicId>,  // They're in the starting order.
+  recaps_to_come: Set<TopicId>,  // They're in the starting order, and each has a text set aside.
   newest: Newest? = none,
   today: Day = 0,
   choice_order: random.Rng,
@@ -89,7 +89,15 @@ pub type Tutor {
   }
 
   // A question or a reminder leaves a text for feedback, and no recap takes it.
-  claim if @outbox.is_expecting_reply() { @outbox.room() >= 1 }
+  claim if @outbox.is_expecting_reply() { @outbox.room() >= 1 + @recaps_to_come.size }
+
+  // A text is only set aside for the recap of a lesson in the term, and nothing else takes it.
+  claim every topic in @recaps_to_come {
+    @service.has_recaps and topic < @course.topics.size and @course.is_in_term(topic)
+  }
+  claim every method {
+    if (old self).has_texts_for_recaps() { @has_texts_for_recaps() }
+  }
 
   // A text that has been sent counts against the allowance for good.
   claim every method { @outbox.sent.starts_with(old @outbox.sent) }
@@ -112,8 +120,22 @@ spec fn holds_back(text: Message, markbook: Markbook, topic: TopicId, day: Day) 
     and day - asked.asked_on < 14
 }
 
+spec fn Tutor.has_texts_for_recaps(self) -> Bool {
+  @outbox.sent.size + @recaps_to_come.size <= @service.allowance
+}
+
+// Whether this topic's recap has been sent, or is due on this day or later and has a text waiting.
+pub spec fn Tutor.is_recap_safe(self, topic: TopicId, day: Day) -> Bool {
+  @outbox.sent.has(:recap(topic))
+    or (@recaps_to_come.has(topic)
+      and @has_texts_for_recaps()
+      and topic < @course.topics.size
+      and day <= @course.topics[topic].lesson_day)
+}
+
 // `order` has each topic once, in the order of their first turns.
 pub fn Tutor.new(course: read Course, service: Service, kind: Kind, order: [TopicId]) -> Tutor {
+  lessons = order.filter(topic => course.is_in_term(topic))
   Tutor {
     outbox: Outbox(service.allowance),
     markbook: Markbook(),
@@ -121,15 +143,26 @@ pub fn Tutor.new(course: read Course, service: Service, kind: Kind, order: [Topi
     service,
     schedule: Schedule(kind, course, service.choices),
     turns: order.map(topic => Turn { topic }),
-    recaps_to_come: if service.has_recaps { Set.of(order) } else { Set() },
+    recaps_to_come: if service.has_recaps { Set.of(lessons) } else { Set() },
     choice_order: random.new(0),
   }
 }
+
+// The texts that aren't set aside for recaps. It's negative if there are more lessons than texts.
+fn Tutor.spare_texts(self) -> Int { @outbox.room() - @recaps_to_come.size }
 
 // Moves on to this day, and sends its recaps.
 pub fn Tutor.start_day(edit self, day: Day) {
   require @today <= day < @course.days
   claim @today == day
+
+  // No text stays set aside for a lesson that's over.
+  claim every topic in @recaps_to_come { @course.topics[topic].lesson_day > day }
+
+  // A recap that has its text waiting is never lost, so long as no day is skipped.
+  claim every topic: TopicId {
+    if (old self).is_recap_safe(topic, day) { @is_recap_safe(topic, day + 1) }
+  }
 
   // Each of the day's recaps is sent, unless the allowance is spent.
   claim if @service.has_recaps and @outbox.room() >= 1 {
@@ -150,13 +183,22 @@ fn Tutor.send_recaps(edit self) {
   // The waits, the holds and the schedule are left as they were.
   claim identical(self, Tutor { ..old self, outbox: @outbox, recaps_to_come: @recaps_to_come })
 
-  for topic in @recaps_to_come {
-    if @course.topics[topic].lesson_day == @today and @outbox.room() >= 1 {
-      @outbox.send(:recap(topic))
-    }
-  }
-
+  due = @recaps_to_come.keys().filter(topic => @course.topics[topic].lesson_day == @today)
+  spec waiting = @recaps_to_come.keys()
   @recaps_to_come.retain(topic => @course.topics[topic].lesson_day > @today)
+  proof counts_overlap(
+    waiting,
+    topic => @course.topics[topic].lesson_day == @today,
+    topic => @course.topics[topic].lesson_day > @today,
+  )
+  prove due.size + @recaps_to_come.size <= waiting.size
+
+  paid_for = due.first_items(@outbox.room())
+  for at, topic in paid_for {
+    invariant @outbox.sent == old @outbox.sent + paid_for[..at].map(id => Message.recap(id))
+
+    @outbox.send(:recap(topic))
+  }
 }
 
 // Marks a reply that has just arrived, and sends its feedback.
@@ -176,8 +218,10 @@ pub fn Tutor.receive(edit self, reply: Reply) -> Mark? {
       }
   }
 
-  // A matched reply gets one feedback unless the allowance is spent, and any other gets nothing.
-  claim if result is some(mark) and (old @outbox).sent.size < @service.allowance {
+  // A matched reply gets one feedback, unless the texts that are left are all set aside for recaps.
+  // Any other reply gets nothing.
+  claim if result is some(mark)
+      and (old @outbox).sent.size + @recaps_to_come.size < @service.allowance {
     @outbox.sent == old @outbox.sent + [:feedback(mark.question)]
   } else {
     @outbox.sent == old @outbox.sent
@@ -185,16 +229,17 @@ pub fn Tutor.receive(edit self, reply: Reply) -> Mark? {
 
   mark = try @markbook.receive(reply)
   @schedule.observe(@course, mark, @today)
-  if @outbox.room() >= 1 { @outbox.send(:feedback(mark.question)) }
+  if @spare_texts() >= 1 { @outbox.send(:feedback(mark.question)) }
   mark
 }
 
 // Sends a reminder or the next question, if either is due.
 pub fn Tutor.prompt(edit self) {
-  // It never takes the last text, which is kept for feedback.
-  claim @outbox.sent == old @outbox.sent or @outbox.room() >= 1
+  // It leaves a text for feedback, as well as one for each recap to come.
+  claim @outbox.sent == old @outbox.sent or @outbox.room() >= 1 + @recaps_to_come.size
 
   if @outbox.room_today(@today, @course.days) < texts_per_exchange { return }
+  if @spare_texts() < texts_per_exchange { return }
 
   if @awaited() is some(awaited) {
     wait = @service.remind_after else return
@@ -230,7 +275,7 @@ fn Tutor.may_ask(self, turn: Turn) -> Bool {
 }
 
 fn Tutor.ask(edit self, topic: TopicId) {
-  proved require @outbox.room() >= 1
+  proved require @spare_texts() >= texts_per_exchange
 
   // Nobody is asked about a topic before its lesson, or while it's held back.
   proved require is_taught(@course, topic, @today)

@@ -179,14 +179,29 @@ test "recaps stop when the allowance is spent" {
   expect texts(course, Service { ..recapping, allowance: 4 }, []) == ["0: L0 L1 L2", "1: L3"]
 }
 
-test "no text is set aside for a later recap" {
+test "a question goes only if it and its feedback fit without a later recap's text" {
   course = course_of("A,,5,2027-01-01\nB,,5,2027-01-07\n", days: 4)
-  expect texts(course, Service { ..recapping, allowance: 2 }, [0, 1, 2, 3]) == ["2: Q0 F0"]
+  expect texts(course, Service { ..recapping, allowance: 2 }, [0, 1, 2, 3]) == ["3: L1"]
+  expect texts(course, Service { ..recapping, allowance: 3 }, [0, 1, 2, 3]) == ["1: Q0 F0", "3: L1"]
 }
 
-test "a recap may take the text that a question had left for its feedback" {
+test "a recap leaves the text that a question had left for its feedback" {
   course = course_of("A,,5,2027-01-01\nB,,5,2027-01-07\n", days: 4)
-  expect texts(course, Service { ..recapping, allowance: 2 }, [3]) == ["2: Q0", "3: L1"]
+  expect texts(course, Service { ..recapping, allowance: 3 }, [3]) == ["1: Q0", "3: L1 F0"]
+}
+
+test "a reminder goes only if it and its feedback fit without a later recap's text" {
+  course = course_of("A,,5,2027-01-01\nB,,5,2027-01-13\n", days: 10)
+  expect texts(course, Service { ..recapping, allowance: 3 }, []) == ["3: Q0", "9: L1"]
+  expect texts(course, Service { ..recapping, allowance: 4 }, []) == ["2: Q0", "5: R0", "9: L1"]
+}
+
+test "no text is set aside for a lesson from before the term, or without recaps" {
+  service = Service { ..recapping, allowance: 2 }
+  expect texts(course_of("A,,5,2027-01-01\n", days: 1), service, [0]) == ["0: Q0 F0"]
+
+  course = course_of("A,,5,2027-01-01\nB,,5,2027-01-07\n", days: 4)
+  expect texts(course, Service { ..service, has_recaps: false }, [2]) == ["2: Q0 F0"]
 }
 
 test "starting a day again doesn't repeat its recaps" {

@@ -41,9 +41,11 @@ mv out first
 expect_exit 0 "$PROGRAM" many.csv $usual --pupils 20000
 diff first out
 
-# Everyone gets all 40 recaps, or as many as the allowance has room for.
-for allowance in 120 25; do
-  expect_exit 0 "$PROGRAM" many.csv --start 2027-01-04 --exam 2027-03-26 --pupils 20000 \
+# Everyone gets all 40 recaps, or as many as the allowance has room for, however late the lessons.
+sed '12,$s/$/2027-03-24/' many.csv > late.csv
+for run in many,120 many,25 late,60 late,25; do
+  allowance=${run#*,}
+  expect_exit 0 "$PROGRAM" "${run%,*}.csv" --start 2027-01-04 --exam 2027-03-26 --pupils 20000 \
     --allowance $allowance --recaps
   awk -v allowance=$allowance '
     /^(fixed|boxes|adaptive) / && $6 == (allowance < 40 ? allowance : 40) && $7 <= allowance {
