@@ -1004,3 +1004,29 @@ test "both groups get every recap, under every schedule" with scenarios {
     """
   expect_output(late_chain, "--exam 2027-01-25 --allowance 8 --recaps", shown, report_legend)
 }
+
+test "with --recaps, a recommended plan's options end in --recaps" with scenarios {
+  shown = """
+    4 topics, 35 days from 2027-01-04 to the exam on 2027-02-08, at 1.00 a text
+
+    Everyone: 1,000 pupils (17.3 phone evenings on average)
+    Least phone access: 256 pupils, with the phone on at most 10 evenings (6.4 phone evenings on average)
+    Schedule  Allowance  Remind  Move on   Cost     Everyone  Least access  Unbeaten
+    no texts          -       -        -   0.00  13.5% ± 0.4   13.7% ± 0.9       yes
+    fixed            20       3        7  18.73  64.3% ± 1.0   57.5% ± 2.4        no
+    boxes            20       3        7  18.73  64.1% ± 1.0   56.9% ± 2.4        no
+    adaptive         20       3        7  18.73  64.4% ± 1.0   58.0% ± 2.4       yes
+    boxes            40       3        7  32.51  82.6% ± 0.9   72.9% ± 2.5       yes
+    adaptive         40       3        7  34.80  84.8% ± 0.9   73.5% ± 2.7       yes
+    fixed            40       3        7  34.86  83.4% ± 0.9   72.7% ± 2.5        no
+    Recommended: boxes with --allowance 40 --remind-after 3 --move-on-after 7 --recaps
+    """
+  expect_plans("--allowance 20,40 --target 62 --recaps", shown)
+}
+
+test "no texts is recommended in the same words with --recaps" with scenarios {
+  with_tool(() => {
+    expect run_four_topics("--allowance 20 --target 10 --pupils 120 --seed 24 --recaps").stdout
+      .contains("\nRecommended: no texts.\n")
+  })
+}
