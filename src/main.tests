@@ -1030,3 +1030,28 @@ test "no texts is recommended in the same words with --recaps" with scenarios {
       .contains("\nRecommended: no texts.\n")
   })
 }
+
+type Texts = Int where 8 <= it <= 40
+type Days = Int where 1 <= it <= 9
+
+test "a recommendation's options, copied as printed, give the figures in its row" (
+  allowance: Texts,
+  remind_after: Days,
+  move_on_after: Days,
+  has_recaps: Bool,
+) with scenarios {
+  // Every pupil is in the least-access group, so 30 are enough for a recommendation.
+  assumed = "--pupils 30 --least-access 100 --most-access 100 --price 1"
+  listed = "--allowance 4,{allowance} --remind-after {remind_after} --move-on-after {move_on_after}"
+  recaps = if has_recaps { " --recaps" } else { "" }
+  with_tool(() => {
+    advised = run_four_topics("{assumed} {listed}{recaps} --budget 40").stdout
+    plan = advised.lines().filter_map(line => line.strip_prefix("Recommended: "))[0]
+    (schedule, some(options)) = plan.cut_text(" with ") else panic("any texts beat none")
+    copied = run_four_topics("{assumed} {options}").stdout
+
+    // The last column says whether it's unbeaten, which depends on the other rows.
+    row = copied.lines().filter(line => line.starts_with(schedule))[0].cut_last(' ').0
+    expect advised.lines().any(line => line.words().list().starts_with(row.words().list()))
+  })
+}
