@@ -124,7 +124,7 @@ and a few lines that explain the columns.
   earliest get their recaps, and nothing else is sent.
 
 Most, the diary's total and a plan's cost all include recaps, and the "no texts" rows have none. A
-recommendation doesn't repeat `--recaps`, so add it when you copy the plan's options.
+recommended plan's options end in `--recaps`.
 
 ## The topics
 

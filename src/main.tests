@@ -789,12 +789,14 @@ test "every plan's cost includes its recaps" with scenarios {
   expect_with_recaps("--remind-after 3,never --price 0.80", "{shown}\n\n{plans_legend}\n")
 }
 
-test "--recaps leaves the wording of a recommendation alone" with scenarios {
+test "a budget's recommendation ends in --recaps too" with scenarios {
   with_tool(() => {
     lines = run_four_topics("--allowance 4 --pupils 120 --seed 24 --budget 4 --recaps").stdout
       .lines()
       .map(line => "{line}")
-    expect lines.has("Recommended: fixed with --allowance 4 --remind-after 3 --move-on-after 7")
+    expect lines.has(
+      "Recommended: fixed with --allowance 4 --remind-after 3 --move-on-after 7 --recaps"
+    )
   })
 }
 

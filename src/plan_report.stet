@@ -71,4 +71,5 @@ fn describe(plan: Plan) -> Text {
   :texts(kind, service) = plan else return "no texts."
   "{kind.name} with --allowance {service.allowance} --remind-after {reminder_wait(service)} "
     + "--move-on-after {service.move_on_after}"
+    + if service.has_recaps { " --recaps" } else { "" }
 }
