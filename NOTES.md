@@ -1,7 +1,9 @@
 # Notes
 
 ## Open questions about the spec
-None.
+- **Should a recommendation repeat `--choices`?** Like `--recaps`, it's the service's own setting
+  and moves the figures. The ticket names only `--recaps`, so the line leaves it out, as it does the
+  assumptions about the pupils.
 
 The owner has settled these:
 - **A reply with no number is marked,** by the rule below, though a few marks then go to the wrong
@@ -19,6 +21,9 @@ The owner has settled these:
 - **"The least phone access" is every pupil whose phone evenings are within a limit.** That's the
   fewest evenings that take in a quarter of all the pupils who could be invented with the term's
   length, `--least-access` and `--most-access`. A share from 24% to 26% may count either way.
+- **A budget alone buys the highest least-access recall,** however small the gain.
+- **A cost has no margin,** so a plan that's close to the budget may really be slightly over it.
+- **`;` always separates prerequisites,** even if a topic has one in its name.
 
 ## Rules that must always hold
 1. No pupil is sent more texts than the allowance, counting feedback, reminders and recaps.

@@ -73,13 +73,17 @@ prints
 and a few lines that explain the columns.
 
 - **Cost** is `--price`, in shillings, times the mean texts that a pupil is really sent, rounded up
-  to the cent. A plan is **unbeaten** unless another is better in cost or in either recall, and
-  worse in none.
+  to the cent. It has no margin, so a plan that's close to the budget may really be slightly over
+  it.
+- A plan is **unbeaten** unless another is better in cost or in either recall, and worse in none.
 - **`--target 60`** recommends the cheapest plan whose recall, less its margin, is at least 60% in
   both groups. With `--budget` too, the plan can't cost more than that.
 - **`--budget 70`** by itself recommends the plan with the highest least-access recall, of those
   that cost at most 70 shillings a pupil on average. Margins don't count there, so a close second
   may be just as good.
+
+A recommendation gives the plan's allowance, waits and recaps. When you copy it, keep any other
+options that you gave, such as `--choices`.
 
 Any list, `--price`, `--budget` or `--target` prints this table in place of the report, and can't be
 used with `--diary`. Write numbers without commas: `1,200` is a list of 1 and 200. Each allowance
@@ -236,7 +240,8 @@ call the pupil's code. Nothing reads the clock or the machine's random numbers.
 - That the least-access limit takes in a quarter of all pupils, by a plain model of the phone. Also
   that the group is the same for every plan, and that its section shows those pupils' own figures.
 - The report's verdicts, the diary, and that a command repeats its report.
-- The order and layout of the table of plans, and the wording of its recommendation.
+- The order and layout of the table of plans, the wording of its recommendation, and that the
+  options in it give the figures in its row.
 - That the examples above print what they show.
 
 **Checked as it runs:** most indexes and arithmetic. A slip there stops the program with exit code
