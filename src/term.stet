@@ -28,7 +28,7 @@ pub fn run(setup: read Setup, kind: Kind, number: Int) -> Term {
 
   // With recaps, every lesson in the term gets one, if the allowance has a text for each.
   spec lessons = starting_order.draw(setup.course, setup.seed, number)
-    .filter(topic => setup.course.is_in_term(topic))
+    .filter(topic => 0 <= setup.course.topics[topic].lesson_day < setup.course.days)
   claim if setup.service.has_recaps and lessons.size <= setup.service.allowance {
     every topic in lessons { result.tutor.outbox.sent.has(:recap(topic)) }
   }

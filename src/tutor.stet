@@ -186,6 +186,8 @@ fn Tutor.send_recaps(edit self) {
   due = @recaps_to_come.keys().filter(topic => @course.topics[topic].lesson_day == @today)
   spec waiting = @recaps_to_come.keys()
   @recaps_to_come.retain(topic => @course.topics[topic].lesson_day > @today)
+
+  // No recap is both due and still to come, so today's only take the texts that were theirs.
   proof counts_overlap(
     waiting,
     topic => @course.topics[topic].lesson_day == @today,
