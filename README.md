@@ -82,8 +82,8 @@ and a few lines that explain the columns.
   that cost at most 70 shillings a pupil on average. Margins don't count there, so a close second
   may be just as good.
 
-A recommendation gives the plan's allowance, waits and recaps. When you copy it, keep any other
-options that you gave, such as `--choices`.
+A recommendation gives the plan's allowance, waits and recaps. It doesn't repeat `--choices` or any
+other option that you gave, so keep those when you copy it.
 
 Any list, `--price`, `--budget` or `--target` prints this table in place of the report, and can't be
 used with `--diary`. Write numbers without commas: `1,200` is a list of 1 and 200. Each allowance
