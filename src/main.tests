@@ -1,20 +1,16 @@
 // These tests run the real main on a simulated machine.
-import server/scenarios { CommandResult, run_command, write_file }
+import server/scenarios { CommandResult }
+import ./end_to_end/harness {
+  enough_pupils, expect_diaries, expect_plans, expect_report, five_weeks, four_topics, maths,
+  maths_term, no_phone, plans_legend, printed_lines, run, run_line,
+}
 import ./samples { course_of, header, usual_setup }
 
-const maths: [u8] = embed "../examples/maths.csv"
-const usual = "--start 2027-01-04 --exam 2027-03-26 --allowance 120"
-
-fn with_tool(scene: fn()) {
-  scenarios.run(main, autostart: false, () => {
-    write_file("maths.csv", maths)
-    scene()
-  })
-}
+const two_topics = "A,,9,\nB,A,4,\n"
 
 test "each option reaches the simulation" with scenarios {
   setup = Setup {
-    course: course_of("A,,9,\nB,A,4,\n"),
+    course: course_of(two_topics),
     service: Service { allowance: 25, choices: 3, remind_after: 2, move_on_after: 5 },
     population: Population {
       least_access: 15,
@@ -27,140 +23,99 @@ test "each option reaches the simulation" with scenarios {
   }
 
   expected = report.render(setup, comparison.compare(setup, 12))
-  with_tool(() => {
-    write_file("t.csv", header + "A,,9,\nB,A,4,\n")
-    command = "t.csv --start 2027-01-04 --exam 2027-02-03 --allowance 25 --choices 3 "
-      + "--remind-after 2 --move-on-after 5 --least-access 15 --most-access 70 --late 35 "
-      + "--overlooked 5 --forgetting 150 --seed 8 --pupils 12"
-    expect run_command(command) == CommandResult { stdout: expected }
-  })
+  options = "--exam 2027-02-03 --allowance 25 --choices 3 --remind-after 2 --move-on-after 5 "
+    + "--least-access 15 --most-access 70 --late 35 --overlooked 5 --forgetting 150 "
+    + "--seed 8 --pupils 12"
+  expect run(two_topics, options) == CommandResult { stdout: expected }
 }
 
 test "a command repeats its report, and another seed changes it" with scenarios {
-  with_tool(() => {
-    command = "maths.csv {usual} --pupils 8"
-    first = run_command(command)
-    expect first.stdout.starts_with(
-      "12 topics, 81 days from 2027-01-04 to the exam on 2027-03-26, at most 120 texts a pupil\n"
-    )
-    expect run_command(command) == first
-    expect run_command("{command} --seed 2").stdout != first.stdout
-  })
+  options = "{maths_term} --pupils 8"
+  first = run(maths, options)
+  expect first.stdout.starts_with(
+    "12 topics, 81 days from 2027-01-04 to the exam on 2027-03-26, at most 120 texts a pupil\n"
+  )
+  expect run(maths, options) == first
+  expect run(maths, "{options} --seed 2").stdout != first.stdout
 }
 
 test "turning the sheet upside down doesn't change the report" with scenarios {
   // There are too few texts to reach every topic, so it matters which ones are asked first.
   rows = List.filled_by(20, at => "T{at + 1},,{3 * (at + 1)},\n")
-  command = "t.csv --start 2027-01-04 --exam 2027-03-26 --allowance 30 --pupils 30"
-  with_tool(() => {
-    write_file("t.csv", header + rows.join(""))
-    upright = run_command(command)
-    write_file("t.csv", header + rows.reversed().join(""))
-    expect upright.exit_code == 0
-    expect run_command(command) == upright
-  })
+  options = "--exam 2027-03-26 --allowance 30 --pupils 30"
+  upright = run(rows.join(""), options)
+  expect upright.exit_code == 0
+  expect run(rows.reversed().join(""), options) == upright
 }
 
 test "the diary shows the same pupil as the report, under each schedule" with scenarios {
-  with_tool(() => {
-    lines = run_command("maths.csv {usual} --diary 1").stdout.lines().map(line => "{line}")
-    endings = lines.filter(line => line.starts_with("Sent "))
-    summary = run_command("maths.csv {usual} --pupils 1").stdout
-    expect endings.size == 3
-    for at, row in summary.lines()[5..8] {
-      [name, recall, _, _, _, texts, _] = row.words().list() else panic("a row has seven columns")
-      expect lines.has("Pupil 1 under the {name} schedule")
-      expect endings[at] == "Sent {texts} of 120 texts. Expected exam recall is {recall}."
-    }
-  })
+  lines = printed_lines(maths, "{maths_term} --diary 1")
+  endings = lines.filter(line => line.starts_with("Sent "))
+  summary = run(maths, "{maths_term} --pupils 1").stdout
+  expect endings.size == 3
+  for at, row in summary.lines()[5..8] {
+    [name, recall, _, _, _, texts, _] = row.words().list() else panic("a row has seven columns")
+    expect lines.has("Pupil 1 under the {name} schedule")
+    expect endings[at] == "Sent {texts} of 120 texts. Expected exam recall is {recall}."
+  }
 }
 
 test "the diary is of the pupil with that number, whatever --pupils is" with scenarios {
-  setup = usual_setup(course_of("A,,9,\nB,A,4,\n"), 25)
+  setup = usual_setup(course_of(two_topics), 25)
   endings = Kind.all.map(kind => {
     "Expected exam recall is {report.percent(term.run(setup, kind, 7).exam_recall())}."
   })
 
-  with_tool(() => {
-    write_file("t.csv", header + "A,,9,\nB,A,4,\n")
-    command = "t.csv --start 2027-01-04 --exam 2027-02-03 --allowance 25 --pupils 2 --diary 7"
-    diaries = run_command(command).stdout
-    expect endings.all(ending => diaries.contains(ending))
-  })
+  options = "--exam 2027-02-03 --allowance 25 --pupils 2 --diary 7"
+  diaries = run(two_topics, options).stdout
+  expect endings.all(ending => diaries.contains(ending))
 }
 
 fn expect_sheet_refused(sheet: Str, message: Str) {
-  write_file("t.csv", sheet)
-  expect run_command("t.csv {usual}")
+  expect run_line("t.csv --start 2027-01-04 {maths_term}", sheet)
     == CommandResult { exit_code: 1, stderr: "practice: t.csv: {message}\n" }
 }
 
 test "a mistake in the sheet is named, and exits with 1" with scenarios {
-  with_tool(() => {
-    expect_sheet_refused(header, "there are no topics")
-    expect_sheet_refused(header + ",,5,\n", "a topic has no name")
-    expect_sheet_refused(header + "A,,5,\na,,5,\n", `"a" is listed twice`)
-    expect_sheet_refused(header + "A,,5,2027-03-26\n", `"A" isn't taught before the exam`)
-    expect_sheet_refused(
-      header + "A,B,5,\nB,,5,2027-01-05\n",
-      `"A" needs "B", which is taught later`,
-    )
-    expect_sheet_refused(header + "\"A,,5,\n", "a quote isn't closed, on line 2")
+  expect_sheet_refused(header, "there are no topics")
+  expect_sheet_refused(header + ",,5,\n", "a topic has no name")
+  expect_sheet_refused(header + "A,,5,\na,,5,\n", `"a" is listed twice`)
+  expect_sheet_refused(header + "A,,5,2027-03-26\n", `"A" isn't taught before the exam`)
+  expect_sheet_refused(header + "A,B,5,\nB,,5,2027-01-05\n", `"A" needs "B", which is taught later`)
+  expect_sheet_refused(header + "\"A,,5,\n", "a quote isn't closed, on line 2")
 
-    // If this column were just left out, every topic could be asked from the first day.
-    expect_sheet_refused(
-      "topic,prerequisites,half_life_days,taught on\nA,,5,2027-03-01\n",
-      "taught_on: there's no column with this name (no field matches 'taught on'), on line 1",
-    )
+  // If this column were just left out, every topic could be asked from the first day.
+  expect_sheet_refused(
+    "topic,prerequisites,half_life_days,taught on\nA,,5,2027-03-01\n",
+    "taught_on: there's no column with this name (no field matches 'taught on'), on line 1",
+  )
 
-    expect_sheet_refused(header + "A,Z,5,\n", `"A" needs "Z", which isn't a topic`)
-    expect_sheet_refused(
-      header + "A,B,5,\nB,A,5,\n",
-      "the prerequisites go in a circle: A needs B needs A",
-    )
-    expect_sheet_refused(
-      header + "A,,0,\n",
-      "half_life_days: must be 0.01 to 100000 days, on line 2",
-    )
-  })
+  expect_sheet_refused(header + "A,Z,5,\n", `"A" needs "Z", which isn't a topic`)
+  expect_sheet_refused(
+    header + "A,B,5,\nB,A,5,\n",
+    "the prerequisites go in a circle: A needs B needs A",
+  )
+  expect_sheet_refused(header + "A,,0,\n", "half_life_days: must be 0.01 to 100000 days, on line 2")
 }
 
-fn expect_options_refused(options: Str, message: Str) {
-  result = run_command("maths.csv {options}")
+fn expect_refused(options: Str, message: Str) {
+  result = run(maths, options)
   expect result.exit_code == 2 and result.stdout == ""
   expect result.stderr.starts_with("practice: {message}")
 }
 
 test "a missing file or a wrong option exits with 2" with scenarios {
-  with_tool(() => {
-    expect run_command("x.csv {usual}")
-      == CommandResult { exit_code: 2, stderr: "practice: x.csv: no such file or folder\n" }
+  expect run_line("x.csv --start 2027-01-04 {maths_term}", header + maths)
+    == CommandResult { exit_code: 2, stderr: "practice: x.csv: no such file or folder\n" }
 
-    expect_options_refused("--start 2027-01-04 --exam 2027-01-04 --allowance 9", "--exam")
-    expect_options_refused("--start 2027-01-04 --exam 2027-03-26 --allowance -1", "--allowance")
-    expect_options_refused("{usual} --least-access 95", "--least-access is above")
-    expect_options_refused("{usual} --late 101", "--late")
-    expect_options_refused("{usual} --choices 1", "--choices")
-    for option in ["--pupils", "--diary", "--forgetting", "--remind-after", "--move-on-after"] {
-      expect_options_refused("{usual} {option} 0", option)
-    }
-  })
-}
-
-// These pupils never have the phone, and have forgotten everything by the exam.
-const silent = "--least-access 0 --most-access 0 --forgetting 10000"
-
-// `diaries` has what's shown under each schedule's heading.
-fn expect_diaries(rows: Str, options: Str, pupil: Int, diaries: [Str; 3]) {
-  expected = Kind.all.map(kind => {
-    "Pupil {pupil} under the {kind.name} schedule\n{diaries[Int(kind)]}\n"
-  })
-
-  with_tool(() => {
-    write_file("t.csv", header + rows)
-    expect run_command("t.csv --start 2027-01-04 {options} --diary {pupil}")
-      == CommandResult { stdout: expected.join("\n") }
-  })
+  expect_refused("--exam 2027-01-04 --allowance 9", "--exam")
+  expect_refused("--exam 2027-03-26 --allowance -1", "--allowance")
+  expect_refused("{maths_term} --least-access 95", "--least-access is above")
+  expect_refused("{maths_term} --late 101", "--late")
+  expect_refused("{maths_term} --choices 1", "--choices")
+  for option in ["--pupils", "--diary", "--forgetting", "--remind-after", "--move-on-after"] {
+    expect_refused("{maths_term} {option} 0", option)
+  }
 }
 
 const three_old_topics = "Fractions,,10,2027-01-01\nRatio,,8,2027-01-02\nArea,,18,2027-01-03\n"
@@ -182,7 +137,7 @@ test "a silent pupil gets each topic once, and then nothing until 14 days are up
     2027-01-19  service  sends question 5 (Fractions)
     Sent 5 of 100 texts. Expected exam recall is 0.0%.
     """
-  options = "--exam 2027-01-20 --allowance 100 --move-on-after 1 {silent}"
+  options = "--exam 2027-01-20 --allowance 100 --move-on-after 1 {no_phone}"
   expect_diaries(three_old_topics, options, 1, [in_turn, in_turn, adaptive])
 }
 
@@ -195,7 +150,7 @@ test "a reminder doesn't restart the hold" with scenarios {
     2027-02-01  service  sends question 3 (Fractions)
     Sent 5 of 100 texts. Expected exam recall is 0.0%.
     """
-  options = "--exam 2027-02-03 --allowance 100 {silent}"
+  options = "--exam 2027-02-03 --allowance 100 {no_phone}"
   expect_diaries("Fractions,,10,\n", options, 1, [shown, shown, shown])
 }
 
@@ -207,7 +162,7 @@ test "a new lesson's topic is asked while the others are held" with scenarios {
     2027-01-15  service  sends a reminder of question 2 (Ratio)
     Sent 4 of 100 texts. Expected exam recall is 0.0%.
     """
-  options = "--exam 2027-01-18 --allowance 100 --move-on-after 3 --remind-after 2 {silent}"
+  options = "--exam 2027-01-18 --allowance 100 --move-on-after 3 --remind-after 2 {no_phone}"
   expect_diaries("Fractions,,10,\nRatio,Fractions,8,2027-01-13\n", options, 1, [
     shown,
     shown,
@@ -241,7 +196,7 @@ test "adaptive goes back to its best topic as soon as the hold is over" with sce
     Sent 9 of 100 texts. Expected exam recall is 0.0%.
     """
   rows = "Whole numbers,,30,\nMultiplication,Whole numbers,24,\nDivision,Multiplication,16,\n"
-  options = "--exam 2027-02-02 --allowance 100 {silent}"
+  options = "--exam 2027-02-02 --allowance 100 {no_phone}"
   expect_diaries(rows, options, 1, [in_turn, in_turn, adaptive])
 }
 
@@ -262,7 +217,7 @@ test "a hold is counted from the day that the allowance let the question go" wit
     2027-01-29  service  sends question 5 (Fractions)
     Sent 5 of 6 texts. Expected exam recall is 0.0%.
     """
-  options = "--exam 2027-02-03 --allowance 6 --move-on-after 2 {silent}"
+  options = "--exam 2027-02-03 --allowance 6 --move-on-after 2 {no_phone}"
   expect_diaries(three_old_topics, options, 1, [in_turn, in_turn, adaptive])
 }
 
@@ -307,23 +262,11 @@ test "the report counts no texts for the days when every topic is held" with sce
     boxes       0.0%        7.0       0.0        7.0    14          -
     adaptive    0.0%        7.0       0.0        7.0    14          -
     Too few pupils to tell the schedules apart.
-
-    Recall is the expected share of topics recalled in the exam, without guessing. Texts are the mean
-    for a pupil, and Most is the largest total that any pupil was sent. Unmatched replies are repeats,
-    or lack a number and are ambiguous. A ± is a 95% margin for the luck of the draw. It doesn't cover
-    wrong assumptions: these pupils are invented.
-
     """
-  with_tool(() => {
-    write_file("t.csv", header + "Area,,18,\nMoney,,25,\nRatio,,8,\nTime,,12,\n")
-    command = "t.csv --start 2027-01-04 --exam 2027-01-24 --allowance 100 --move-on-after 2 "
-      + "--remind-after 1 --pupils 10 {silent}"
-    expect run_command(command) == CommandResult { stdout: shown }
-  })
+  options =
+    "--exam 2027-01-24 --allowance 100 --move-on-after 2 --remind-after 1 --pupils 10 " + no_phone
+  expect_report("Area,,18,\nMoney,,25,\nRatio,,8,\nTime,,12,\n", options, shown)
 }
-
-const four_topics = "Multiplication,,24,\nDivision,Multiplication,16,\n"
-  + "Fractions,Division,10,2027-01-08\nRatio,Fractions,8,2027-01-14\n"
 
 test "--remind-after never sends no reminders" with scenarios {
   opening = """
@@ -353,26 +296,8 @@ test "--remind-after never sends no reminders" with scenarios {
     2027-02-04  service  sends question 5 (Division)
     {ending}
     """
-  options = "--exam 2027-02-08 --allowance 10 --remind-after never {silent}"
+  options = "{five_weeks} --allowance 10 --remind-after never {no_phone}"
   expect_diaries(four_topics, options, 1, [fixed, boxes, adaptive])
-}
-
-const plans_legend = """
-  Cost is the mean for a pupil, and the percentages are expected exam recall. A plan is unbeaten
-  unless another is better in cost or in either recall, and worse in none. A ± is a 95% margin for
-  the luck of the draw. It doesn't cover wrong assumptions: these pupils are invented.
-  """
-
-fn run_four_topics(options: Str) -> CommandResult {
-  write_file("t.csv", header + four_topics)
-  run_command("t.csv --start 2027-01-04 --exam 2027-02-08 {options}")
-}
-
-// `shown` is all that comes before the legend.
-fn expect_plans(options: Str, shown: Str) {
-  with_tool(() => {
-    expect run_four_topics(options) == CommandResult { stdout: "{shown}\n\n{plans_legend}\n" }
-  })
 }
 
 test "lists print a row for each plan, and waits that come to the same share one" with scenarios {
@@ -393,8 +318,9 @@ test "lists print a row for each plan, and waits that come to the same share one
     fixed            20   never        2  19.14  67.0% ± 2.5   66.4% ± 5.5       yes
     adaptive         20   never        2  19.14  69.0% ± 2.7   66.0% ± 6.2       yes
     """
-  options = "--allowance 20 --remind-after never,3,9,3 --move-on-after 7,2 --pupils 120 --seed 24"
-  expect_plans(options, shown)
+  options =
+    "{five_weeks} --allowance 20 --remind-after never,3,9,3 --move-on-after 7,2 {enough_pupils}"
+  expect_plans(four_topics, options, shown)
 }
 
 const list_options = ["--allowance", "--remind-after", "--move-on-after"]
@@ -402,101 +328,84 @@ const list_options = ["--allowance", "--remind-after", "--move-on-after"]
 test "a comma in any of the three prints the table, even for one plan of each schedule"
     with scenarios {
   option = each(list_options)
-  with_tool(() => {
-    lines =
-      run_four_topics("--allowance 20 --pupils 2 {option} 5,5").stdout.lines().map(line => "{line}")
-    expect lines[0].ends_with("at 1.00 a text")
-    expect lines.count(line => line.ends_with(" yes") or line.ends_with(" no")) == 4
-  })
+  lines = printed_lines(four_topics, "{five_weeks} --allowance 20 --pupils 2 {option} 5,5")
+  expect lines[0].ends_with("at 1.00 a text")
+  expect lines.count(line => line.ends_with(" yes") or line.ends_with(" no")) == 4
 }
 
 test "the other options apply to every plan" with scenarios {
   others = "--choices 2 --least-access 30 --most-access 50 --late 70 --overlooked 40 "
     + "--forgetting 60 --seed 8 --pupils 6"
-  with_tool(() => {
-    rows = run_four_topics("--allowance 12,30 {others}").stdout
-    for allowance in ["12", "30"] {
-      reported = run_four_topics("--allowance {allowance} {others}").stdout
-      recalls = reported.lines()
-        .filter(line => line.starts_with("adaptive"))
-        .map(line => line.words().list()[1])
-      expect rows.lines().map(line => line.words().list()).any(cells => {
-        cells.starts_with(["adaptive", allowance]) and cells[5..7] == recalls
-      })
-    }
-  })
+  rows = run(four_topics, "{five_weeks} --allowance 12,30 {others}").stdout
+  for allowance in ["12", "30"] {
+    reported = run(four_topics, "{five_weeks} --allowance {allowance} {others}").stdout
+    recalls = reported.lines()
+      .filter(line => line.starts_with("adaptive"))
+      .map(line => line.words().list()[1])
+    expect rows.lines().map(line => line.words().list()).any(cells => {
+      cells.starts_with(["adaptive", allowance]) and cells[5..7] == recalls
+    })
+  }
 }
 
 test "a list with an empty value, a leading zero or a wrong value is refused" with scenarios {
   option = each(list_options)
-  with_tool(() => {
-    for list in [",", "5,", ",5", "5,,6"] {
-      expect_options_refused("{usual} {option} {list}", "{option} has an empty value")
-    }
+  for list in [",", "5,", ",5", "5,,6"] {
+    expect_refused("{maths_term} {option} {list}", "{option} has an empty value")
+  }
 
-    for list in ["1,000", "05,6", "5,+06", "5,-00"] {
-      expect_options_refused("{usual} {option} {list}", "{option} has a leading zero")
-    }
+  for list in ["1,000", "05,6", "5,+06", "5,-00"] {
+    expect_refused("{maths_term} {option} {list}", "{option} has a leading zero")
+  }
 
-    for list in ["5,-1", "5,x", "5,1.5", "5,Never", "5,9223372036854775808"] {
-      expect_options_refused("{usual} {option} {list}", option)
-    }
-  })
+  for list in ["5,-1", "5,x", "5,1.5", "5,Never", "5,9223372036854775808"] {
+    expect_refused("{maths_term} {option} {list}", option)
+  }
 }
 
 test "only an allowance can be 0, and only a reminder wait can be never" with scenarios {
-  with_tool(() => {
-    expect_options_refused("{usual} --remind-after 5,0", "--remind-after: must be at least 1 day")
-    expect_options_refused("{usual} --move-on-after 5,0", "--move-on-after: must be at least 1 day")
-    for value in ["never", "5,never"] {
-      expect_options_refused("{usual} --allowance {value}", "--allowance")
-      expect_options_refused("{usual} --move-on-after {value}", "--move-on-after")
-    }
-  })
+  expect_refused("{maths_term} --remind-after 5,0", "--remind-after: must be at least 1 day")
+  expect_refused("{maths_term} --move-on-after 5,0", "--move-on-after: must be at least 1 day")
+  for value in ["never", "5,never"] {
+    expect_refused("{maths_term} --allowance {value}", "--allowance")
+    expect_refused("{maths_term} --move-on-after {value}", "--move-on-after")
+  }
 }
 
 test "a value on its own may still have a leading zero or a sign" with scenarios {
-  with_tool(() => {
-    plain = run_four_topics("--pupils 2 --allowance 20 --remind-after 2 --move-on-after 5")
-    expect plain.exit_code == 0
-    expect run_four_topics("--pupils 2 --allowance 020 --remind-after +02 --move-on-after 005")
-      == plain
-  })
+  few = "{five_weeks} --pupils 2"
+  plain = run(four_topics, "{few} --allowance 20 --remind-after 2 --move-on-after 5")
+  expect plain.exit_code == 0
+  expect run(four_topics, "{few} --allowance 020 --remind-after +02 --move-on-after 005") == plain
 }
 
 test "the table is refused with --diary" with scenarios {
   option = each(list_options)
-  with_tool(() => {
-    expect_options_refused(
-      "{usual} {option} 20,40 --diary 1",
-      "--diary can't be used with a list for {option}",
-    )
-  })
+  expect_refused(
+    "{maths_term} {option} 20,40 --diary 1",
+    "--diary can't be used with a list for {option}",
+  )
 }
 
 test "--price prints the table by itself, even at its default" with scenarios {
-  with_tool(() => {
-    listed = run_four_topics("--pupils 2 --allowance 20,20")
-    expect run_four_topics("--pupils 2 --allowance 020 --price 1") == listed
-    expect_options_refused("{usual} --price 1 --diary 1", "--diary can't be used with --price")
-  })
+  listed = run(four_topics, "{five_weeks} --pupils 2 --allowance 20,20")
+  expect run(four_topics, "{five_weeks} --pupils 2 --allowance 020 --price 1") == listed
+  expect_refused("{maths_term} --price 1 --diary 1", "--diary can't be used with --price")
 }
 
 test "a price is 0.01 to 1000000, with at most two decimals" with scenarios {
-  with_tool(() => {
-    for (price, shown) in [("0.01", "0.01"), ("0.8", "0.80"), ("1000000", "1000000.00")] {
-      result = run_four_topics("--pupils 1 --allowance 20 --price {price}")
-      expect result.stdout.lines()[0].ends_with(", at {shown} a text")
-    }
+  for (price, shown) in [("0.01", "0.01"), ("0.8", "0.80"), ("1000000", "1000000.00")] {
+    result = run(four_topics, "{five_weeks} --pupils 1 --allowance 20 --price {price}")
+    expect result.stdout.lines()[0].ends_with(", at {shown} a text")
+  }
 
-    for price in ["0", "0.00", "-1", "1000000.01"] {
-      expect_options_refused("{usual} --price {price}", "--price must be 0.01 to 1000000")
-    }
+  for price in ["0", "0.00", "-1", "1000000.01"] {
+    expect_refused("{maths_term} --price {price}", "--price must be 0.01 to 1000000")
+  }
 
-    for price in ["", ".", "0.005", "1.000", "1,000", "1e2", "1E2", "free"] {
-      expect_options_refused("{usual} --price={price}", "--price has to be a number")
-    }
-  })
+  for price in ["", ".", "0.005", "1.000", "1,000", "1e2", "1E2", "free"] {
+    expect_refused("{maths_term} --price={price}", "--price has to be a number")
+  }
 }
 
 test "a target recommends the cheapest plan that reaches it in both groups" with scenarios {
@@ -521,8 +430,9 @@ test "a target recommends the cheapest plan that reaches it in both groups" with
     fixed            40   never        2  28.50  79.1% ± 2.5   72.6% ± 5.9        no
     Recommended: boxes with --allowance 40 --remind-after never --move-on-after 2
     """
-  options = "--allowance 40,20 --move-on-after 2,7 --price 0.80 --target 62 --pupils 120 --seed 24"
-  expect_plans(options, shown)
+  options =
+    "{five_weeks} --allowance 40,20 --move-on-after 2,7 --price 0.80 --target 62 {enough_pupils}"
+  expect_plans(four_topics, options, shown)
 }
 
 test "a budget recommends the best plan for the least-access pupils" with scenarios {
@@ -547,8 +457,8 @@ test "a budget recommends the best plan for the least-access pupils" with scenar
     fixed            40   never        2  35.63  79.1% ± 2.5   72.6% ± 5.9        no
     Recommended: fixed with --allowance 20 --remind-after never --move-on-after 2
     """
-  options = "--allowance 20,40 --move-on-after 2,7 --budget 19.14 --pupils 120 --seed 24"
-  expect_plans(options, shown)
+  options = "{five_weeks} --allowance 20,40 --move-on-after 2,7 --budget 19.14 {enough_pupils}"
+  expect_plans(four_topics, options, shown)
 }
 
 test "no plan is recommended if those that reach the target cost too much" with scenarios {
@@ -567,8 +477,8 @@ test "no plan is recommended if those that reach the target cost too much" with 
     fixed            40       3        7  27.29  82.9% ± 2.4   74.4% ± 5.4       yes
     No plan reaches the target within the budget.
     """
-  options = "--allowance 20,40 --price 0.8 --target 60 --budget 20 --pupils 120 --seed 24"
-  expect_plans(options, shown)
+  options = "{five_weeks} --allowance 20,40 --price 0.8 --target 60 --budget 20 {enough_pupils}"
+  expect_plans(four_topics, options, shown)
 }
 
 test "no texts is recommended if that's enough, ahead of an allowance of 0" with scenarios {
@@ -587,8 +497,8 @@ test "no texts is recommended if that's enough, ahead of an allowance of 0" with
     boxes            20       3        7  18.74  64.2% ± 2.6   58.6% ± 5.1        no
     Recommended: no texts.
     """
-  options = "--allowance 0,20 --target 10 --pupils 120 --seed 24"
-  expect_plans(options, shown)
+  options = "{five_weeks} --allowance 0,20 --target 10 {enough_pupils}"
+  expect_plans(four_topics, options, shown)
 }
 
 test "a small group has no margins, and then no plan is recommended" with scenarios {
@@ -604,38 +514,32 @@ test "a small group has no margins, and then no plan is recommended" with scenar
     adaptive         20       3        7  6.67  66.5% ± 5.0         59.9%       yes
     Too few pupils to recommend a plan.
     """
-  options = "--allowance 20 --price 0.35 --budget 10 --pupils 40"
-  expect_plans(options, shown)
+  options = "{five_weeks} --allowance 20 --price 0.35 --budget 10 --pupils 40"
+  expect_plans(four_topics, options, shown)
 }
 
 test "a target may be out of reach at any cost" with scenarios {
-  with_tool(() => {
-    expect run_four_topics("--allowance 4 --pupils 120 --seed 24 --target 100").stdout
-      .ends_with("\nNo plan reaches the target.\n\n{plans_legend}\n")
-  })
+  expect run(four_topics, "{five_weeks} --allowance 4 {enough_pupils} --target 100").stdout
+    .ends_with("\nNo plan reaches the target.\n\n{plans_legend}\n")
 }
 
 test "a budget of 0 buys no texts" with scenarios {
-  with_tool(() => {
-    expect run_four_topics("--allowance 4 --pupils 120 --seed 24 --price 0.01 --budget 0").stdout
-      .contains("\nRecommended: no texts.\n")
-  })
+  options = "{five_weeks} --allowance 4 {enough_pupils} --price 0.01 --budget 0"
+  expect run(four_topics, options).stdout.contains("\nRecommended: no texts.\n")
 }
 
 test "a wrong budget or target is refused, and so is either with --diary" with scenarios {
-  with_tool(() => {
-    for budget in ["-0.01", "1000000.01", "0.001", "1,000"] {
-      expect_options_refused("{usual} --budget {budget}", "--budget")
-    }
+  for budget in ["-0.01", "1000000.01", "0.001", "1,000"] {
+    expect_refused("{maths_term} --budget {budget}", "--budget")
+  }
 
-    for target in ["-1", "101", "60.5", "60,70"] {
-      expect_options_refused("{usual} --target {target}", "--target")
-    }
+  for target in ["-1", "101", "60.5", "60,70"] {
+    expect_refused("{maths_term} --target {target}", "--target")
+  }
 
-    for option in ["--budget", "--target"] {
-      expect_options_refused("{usual} {option} 0 --diary 1", "--diary can't be used with {option}")
-    }
-  })
+  for option in ["--budget", "--target"] {
+    expect_refused("{maths_term} {option} 0 --diary 1", "--diary can't be used with {option}")
+  }
 }
 
 const staggered_topics = "Division,,16,2026-12-05\nFractions,Division,10,\n"
@@ -662,7 +566,7 @@ test "each lesson in the term gets a recap, which moves no wait" with scenarios 
     2027-01-14  service  sends a reminder of question 2 (Decimals)
     Sent 7 of 100 texts. Expected exam recall is 0.0%.
     """
-  options = "--exam 2027-01-16 --allowance 100 {silent} --recaps"
+  options = "--exam 2027-01-16 --allowance 100 {no_phone} --recaps"
   expect_diaries(staggered_topics, options, 1, [in_turn, in_turn, adaptive])
 }
 
@@ -688,7 +592,7 @@ test "recaps aren't put off by the day's share of texts, but questions count the
     Sent 7 of 10 texts. Expected exam recall is 0.0%.
     """
   rows = "Place value,,30,\nMultiplication,Place value,24,\nDivision,Multiplication,16,\n"
-  options = "--exam 2027-01-24 --allowance 10 {silent} --recaps"
+  options = "--exam 2027-01-24 --allowance 10 {no_phone} --recaps"
   expect_diaries(rows, options, 1, [in_turn, in_turn, adaptive])
 }
 
@@ -719,7 +623,7 @@ test "a recap goes ahead of a late reply" with scenarios {
     """
   rows = "Fractions,,10,2027-01-01\nDecimals,Fractions,14,2027-01-08\n"
   options =
-    "--exam 2027-01-10 --allowance 100 --least-access 30 --most-access 30 --late 100 " + "--recaps"
+    "--exam 2027-01-10 --allowance 100 --least-access 30 --most-access 30 --late 100 --recaps"
   expect_diaries(rows, options, 8, [shown, shown, shown])
 }
 
@@ -729,17 +633,8 @@ test "recaps never take a pupil over the allowance" with scenarios {
     2027-01-07  service  sends a recap of Decimals
     Sent 2 of 2 texts. Expected exam recall is 0.0%.
     """
-  options = "--exam 2027-01-16 --allowance 2 {silent} --recaps"
+  options = "--exam 2027-01-16 --allowance 2 {no_phone} --recaps"
   expect_diaries(staggered_topics, options, 1, [shown, shown, shown])
-}
-
-fn expect_with_recaps(options: Str, shown: Str) {
-  with_tool(() => {
-    write_file("t.csv", header + staggered_topics)
-    command = "t.csv --start 2027-01-04 --exam 2027-01-16 --allowance 100 {options} {silent} "
-      + "--pupils 10 --recaps"
-    expect run_command(command) == CommandResult { stdout: shown }
-  })
 }
 
 test "the report has a column for recaps, and Most includes them" with scenarios {
@@ -761,14 +656,9 @@ test "the report has a column for recaps, and Most includes them" with scenarios
     boxes       0.0%        2.0       0.0        2.0     3.0     7          -
     adaptive    0.0%        2.0       0.0        2.0     3.0     7          -
     Too few pupils to tell the schedules apart.
-
-    Recall is the expected share of topics recalled in the exam, without guessing. Texts are the mean
-    for a pupil, and Most is the largest total that any pupil was sent. Unmatched replies are repeats,
-    or lack a number and are ambiguous. A ± is a 95% margin for the luck of the draw. It doesn't cover
-    wrong assumptions: these pupils are invented.
-
     """
-  expect_with_recaps("", shown)
+  options = "--exam 2027-01-16 --allowance 100 {no_phone} --pupils 10 --recaps"
+  expect_report(staggered_topics, options, shown)
 }
 
 test "every plan's cost includes its recaps" with scenarios {
@@ -786,48 +676,28 @@ test "every plan's cost includes its recaps" with scenarios {
     boxes           100       3        7  5.60      0.0%          0.0%        no
     adaptive        100       3        7  5.60      0.0%          0.0%        no
     """
-  expect_with_recaps("--remind-after 3,never --price 0.80", "{shown}\n\n{plans_legend}\n")
+  options = "--exam 2027-01-16 --allowance 100 --remind-after 3,never --price 0.80 {no_phone} "
+    + "--pupils 10 --recaps"
+  expect_plans(staggered_topics, options, shown)
 }
 
 test "a budget's recommendation ends in --recaps too" with scenarios {
-  with_tool(() => {
-    lines = run_four_topics("--allowance 4 --pupils 120 --seed 24 --budget 4 --recaps").stdout
-      .lines()
-      .map(line => "{line}")
-    expect lines.has(
-      "Recommended: fixed with --allowance 4 --remind-after 3 --move-on-after 7 --recaps"
-    )
-  })
+  lines =
+    printed_lines(four_topics, "{five_weeks} --allowance 4 {enough_pupils} --budget 4 --recaps")
+  expect lines.has(
+    "Recommended: fixed with --allowance 4 --remind-after 3 --move-on-after 7 --recaps"
+  )
 }
 
 test "--recaps takes no value, and is in the help" with scenarios {
-  with_tool(() => {
-    expect_options_refused("{usual} --recaps=yes", "--recaps")
-    expect run_command("--help").stdout.contains("\n  --recaps  ")
-  })
-}
-
-const report_legend = """
-  Recall is the expected share of topics recalled in the exam, without guessing. Texts are the mean
-  for a pupil, and Most is the largest total that any pupil was sent. Unmatched replies are repeats,
-  or lack a number and are ambiguous. A ± is a 95% margin for the luck of the draw. It doesn't cover
-  wrong assumptions: these pupils are invented.
-  """
-
-fn expect_output(rows: Str, options: Str, shown: Str, legend: Str) {
-  with_tool(() => {
-    write_file("t.csv", header + rows)
-    expect run_command("t.csv --start 2027-01-04 {options}")
-      == CommandResult { stdout: "{shown}\n\n{legend}\n" }
-  })
+  expect_refused("{maths_term} --recaps=yes", "--recaps")
+  expect run_line("--help", "").stdout.contains("\n  --recaps  ")
 }
 
 test "two seeds describe the same kind of least-access pupil" with scenarios {
-  with_tool(() => {
-    write_file("t.csv", header + "Fractions,,10,\n")
-    command = "t.csv --start 2027-01-04 --exam 2027-01-14 --allowance 20 --target 68 --pupils 10000"
-    expect run_command("{command} --seed {each(5, 6)}").stdout.contains(" on at most 3 evenings ")
-  })
+  options = "--exam 2027-01-14 --allowance 20 --target 68 --pupils 10000"
+  table = run("Fractions,,10,\n", "{options} --seed {each(5, 6)}").stdout
+  expect table.contains(" on at most 3 evenings ")
 }
 
 test "the least-access limit doesn't fall when a run has many pupils below it" with scenarios {
@@ -844,7 +714,7 @@ test "the least-access limit doesn't fall when a run has many pupils below it" w
     No plan reaches the target.
     """
   options = "--exam 2027-01-18 --allowance 20 --target 68 --seed 4"
-  expect_output("Fractions,,10,\n", options, shown, plans_legend)
+  expect_plans("Fractions,,10,\n", options, shown)
 }
 
 test "a run's least-access group may be under a quarter" with scenarios {
@@ -868,7 +738,7 @@ test "a run's least-access group may be under a quarter" with scenarios {
     Too close to call: fixed leads boxes by 2.8 ± 0.9 and adaptive by 0.0 ± 0.0 points.
     """
   options = "--exam 2027-01-13 --allowance 20 --seed 15"
-  expect_output("Fractions,,10,\n", options, shown, report_legend)
+  expect_report("Fractions,,10,\n", options, shown)
 }
 
 test "if nobody is within the limit, it rises to the fewest evenings that anyone has"
@@ -892,33 +762,23 @@ test "if nobody is within the limit, it rises to the fewest evenings that anyone
     adaptive   61.0%        8.0       8.0        3.0    19       0.0%
     Too few pupils to tell the schedules apart.
     """
-  options = "--exam 2027-02-08 --allowance 20 --pupils 3 --seed 7"
-  expect_output(four_topics, options, shown, report_legend)
+  options = "{five_weeks} --allowance 20 --pupils 3 --seed 7"
+  expect_report(four_topics, options, shown)
 }
 
 const late_lessons =
   "Fractions,,10,\nArea,,18,2027-03-24\nRatio,,8,2027-03-24\nMoney,,25,2027-03-24\n"
 
-fn run_late_lessons(options: Str) -> List<Text> {
-  write_file("t.csv", header + late_lessons)
-  command = "t.csv --start 2027-01-04 --exam 2027-03-26 --allowance 20 --recaps {options}"
-  run_command(command).stdout.lines().map(line => "{line}")
-}
-
 test "late lessons get their recaps, if the allowance can pay for them" with scenarios {
-  with_tool(() => {
-    lines = run_late_lessons("--pupils 1000")
-    expect lines[5..8].map(row => "{row.words().list()[5]}") == ["4.0", "4.0", "4.0"]
-    expect lines[8].starts_with("Best: boxes leads fixed by 1.0 ")
-  })
+  lines = printed_lines(late_lessons, "--exam 2027-03-26 --allowance 20 --recaps --pupils 1000")
+  expect lines[5..8].map(row => "{row.words().list()[5]}") == ["4.0", "4.0", "4.0"]
+  expect lines[8].starts_with("Best: boxes leads fixed by 1.0 ")
 }
 
 test "a recap doesn't take the text that was left for feedback" with scenarios {
-  with_tool(() => {
-    lines = run_late_lessons("--diary 10")
-    marks = lines.count(line => line.contains("marks question"))
-    expect marks > 0 and lines.count(line => line.contains("sends feedback")) == marks
-  })
+  lines = printed_lines(late_lessons, "--exam 2027-03-26 --allowance 20 --recaps --diary 10")
+  marks = lines.count(line => line.contains("marks question"))
+  expect marks > 0 and lines.count(line => line.contains("sends feedback")) == marks
 }
 
 const late_chain = "Fractions,,10,\nArea,,18,2027-01-22\nVolume,Area,8,2027-01-22\n"
@@ -980,7 +840,7 @@ test "with more lessons than texts, the earliest get their recaps and nothing el
                 service  sends a recap of Volume
     Sent 3 of 3 texts. Expected exam recall is 0.1%.
     """
-  options = "--exam 2027-01-24 --allowance 3 --recaps {silent}"
+  options = "--exam 2027-01-24 --allowance 3 --recaps {no_phone}"
   expect_diaries(late_chain, options, 1, [shown, shown, shown])
 }
 
@@ -1004,7 +864,7 @@ test "both groups get every recap, under every schedule" with scenarios {
     adaptive   61.4%        1.5       1.1        0.7     4.0     8       3.9%
     Best: adaptive leads fixed by 0.2 ± 0.1 and boxes by 0.2 ± 0.1 points.
     """
-  expect_output(late_chain, "--exam 2027-01-25 --allowance 8 --recaps", shown, report_legend)
+  expect_report(late_chain, "--exam 2027-01-25 --allowance 8 --recaps", shown)
 }
 
 test "with --recaps, a recommended plan's options end in --recaps" with scenarios {
@@ -1023,14 +883,12 @@ test "with --recaps, a recommended plan's options end in --recaps" with scenario
     fixed            40       3        7  34.86  83.4% ± 0.9   72.7% ± 2.5        no
     Recommended: boxes with --allowance 40 --remind-after 3 --move-on-after 7 --recaps
     """
-  expect_plans("--allowance 20,40 --target 62 --recaps", shown)
+  expect_plans(four_topics, "{five_weeks} --allowance 20,40 --target 62 --recaps", shown)
 }
 
 test "no texts is recommended in the same words with --recaps" with scenarios {
-  with_tool(() => {
-    expect run_four_topics("--allowance 20 --target 10 --pupils 120 --seed 24 --recaps").stdout
-      .contains("\nRecommended: no texts.\n")
-  })
+  options = "{five_weeks} --allowance 20 --target 10 {enough_pupils} --recaps"
+  expect run(four_topics, options).stdout.contains("\nRecommended: no texts.\n")
 }
 
 type Texts = Int where 8 <= it <= 40
@@ -1046,14 +904,12 @@ test "a recommendation's options, copied as printed, give the figures in its row
   assumed = "--pupils 30 --least-access 100 --most-access 100 --price 1"
   listed = "--allowance 4,{allowance} --remind-after {remind_after} --move-on-after {move_on_after}"
   recaps = if has_recaps { " --recaps" } else { "" }
-  with_tool(() => {
-    advised = run_four_topics("{assumed} {listed}{recaps} --budget 40").stdout
-    plan = advised.lines().filter_map(line => line.strip_prefix("Recommended: "))[0]
-    (schedule, some(options)) = plan.cut_text(" with ") else panic("any texts beat none")
-    copied = run_four_topics("{assumed} {options}").stdout
+  advised = run(four_topics, "{five_weeks} {assumed} {listed}{recaps} --budget 40").stdout
+  plan = advised.lines().filter_map(line => line.strip_prefix("Recommended: "))[0]
+  (schedule, some(options)) = plan.cut_text(" with ") else panic("any texts beat none")
+  copied = run(four_topics, "{five_weeks} {assumed} {options}").stdout
 
-    // The last column says whether it's unbeaten, which depends on the other rows.
-    row = copied.lines().filter(line => line.starts_with(schedule))[0].cut_last(' ').0
-    expect advised.lines().any(line => line.words().list().starts_with(row.words().list()))
-  })
+  // The last column says whether it's unbeaten, which depends on the other rows.
+  row = copied.lines().filter(line => line.starts_with(schedule))[0].cut_last(' ').0
+  expect advised.lines().any(line => line.words().list().starts_with(row.words().list()))
 }
