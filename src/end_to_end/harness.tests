@@ -66,6 +66,10 @@ pub const four_topics = "Multiplication,,24,\nDivision,Multiplication,16,\n"
 
 pub const five_weeks = "--exam 2027-02-08"
 
+// One lesson is before the term, and the other three are on different days of its first week.
+pub const staggered_topics = "Division,,16,2026-12-05\nFractions,Division,10,\n"
+  + "Decimals,Fractions,14,2027-01-07\nRatio,Fractions,8,2027-01-09\n"
+
 // These pupils never have the phone, and have forgotten everything by the exam.
 pub const no_phone = "--least-access 0 --most-access 0 --forgetting 10000"
 
