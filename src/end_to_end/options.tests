@@ -28,6 +28,13 @@ test "--recaps takes no value, and is in the help" with scenarios {
   expect run_line("--help", "").stdout.contains("\n  --recaps  ")
 }
 
+test "a missing file is named, and 1,000 isn't taken for a thousand" with scenarios {
+  missing = run_line("missing.csv --start 2027-01-04 {five_weeks} --allowance 20", "")
+  expect missing
+    == CommandResult { exit_code: 2, stderr: "practice: missing.csv: no such file or folder\n" }
+  expect_refused("{five_weeks} --allowance 1,000", "--allowance has a leading zero")
+}
+
 const list_options = ["--allowance", "--remind-after", "--move-on-after"]
 
 test "a comma in any of the three prints the table, even for one plan of each schedule"

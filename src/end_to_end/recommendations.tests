@@ -156,6 +156,27 @@ test "no texts is recommended in the same words with --recaps" with scenarios {
   expect run(four_topics, options).stdout.contains("\nRecommended: no texts.\n")
 }
 
+test "a recommendation doesn't repeat --choices" with scenarios {
+  shown = """
+    2 topics, 21 days from 2027-01-04 to the exam on 2027-01-25, at 1.00 a text
+
+    Everyone: 30 pupils (21.0 phone evenings on average)
+    Least phone access: 30 pupils, with the phone on at most 21 evenings (21.0 phone evenings on average)
+    Schedule  Allowance  Remind  Move on   Cost     Everyone  Least access  Unbeaten
+    no texts          -       -        -   0.00  12.6% ± 2.9   12.6% ± 2.9       yes
+    adaptive         10       3        7   9.50  67.0% ± 7.0   67.0% ± 7.0       yes
+    boxes            10       3        7   9.54  68.6% ± 6.7   68.6% ± 6.7       yes
+    fixed            10       3        7   9.57  67.6% ± 6.7   67.6% ± 6.7        no
+    boxes            20       3        7  14.54  80.1% ± 6.2   80.1% ± 6.2       yes
+    fixed            20       3        7  18.97  88.0% ± 3.3   88.0% ± 3.3       yes
+    adaptive         20       3        7  19.04  88.8% ± 3.2   88.8% ± 3.2       yes
+    Recommended: adaptive with --allowance 10 --remind-after 3 --move-on-after 7
+    """
+  options = "--exam 2027-01-25 --allowance 10,20 --choices 2 --least-access 100 --most-access 100 "
+    + "--pupils 30 --target 60"
+  expect_plans("Fractions,,10,2027-01-01\nRatio,Fractions,8,2027-01-06\n", options, shown)
+}
+
 type Texts = Int where 8 <= it <= 40
 type Days = Int where 1 <= it <= 9
 

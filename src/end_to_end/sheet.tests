@@ -1,7 +1,7 @@
 // Reading the sheet of topics.
 import server/scenarios { CommandResult }
 import ../samples { header }
-import ./harness { maths_term, run, run_line }
+import ./harness { expect_diaries, five_weeks, maths_term, no_phone, run, run_line }
 
 test "turning the sheet upside down doesn't change the report" with scenarios {
   // There are too few texts to reach every topic, so it matters which ones are asked first.
@@ -10,6 +10,17 @@ test "turning the sheet upside down doesn't change the report" with scenarios {
   upright = run(rows.join(""), options)
   expect upright.exit_code == 0
   expect run(rows.reversed().join(""), options) == upright
+}
+
+test "a prerequisite's name may be quoted, padded and in another case" with scenarios {
+  shown = """
+    2027-01-04  service  sends question 1 (Shapes, flat)
+    2027-01-07  service  sends a reminder of question 1 (Shapes, flat)
+    2027-01-11  service  sends question 2 (Area)
+    Sent 3 of 50 texts. Expected exam recall is 0.0%.
+    """
+  rows = "Area,\" SHAPES, FLAT \",8,2027-01-08\n\"Shapes, flat\",,10,\n"
+  expect_diaries(rows, "--exam 2027-01-14 --allowance 50 {no_phone}", 1, [shown, shown, shown])
 }
 
 fn expect_sheet_refused(sheet: Str, message: Str) {
@@ -37,4 +48,14 @@ test "a mistake in the sheet is named, and exits with 1" with scenarios {
     "the prerequisites go in a circle: A needs B needs A",
   )
   expect_sheet_refused(header + "A,,0,\n", "half_life_days: must be 0.01 to 100000 days, on line 2")
+}
+
+test "prerequisites that go in a circle, or come a day late, are refused" with scenarios {
+  (rows, message) = each(
+    ("Area,Volume,10,\nVolume,Area,8,\n", "go in a circle"),
+    ("Area,,10,2027-01-12\nVolume,Area,8,2027-01-11\n", "is taught later"),
+  )
+
+  result = run(rows, "{five_weeks} --allowance 20")
+  expect result.exit_code == 1 and result.stdout == "" and result.stderr.contains(message)
 }
