@@ -5,6 +5,8 @@ import ./markbook { Mark, Markbook, Reply }
 import ./outbox { Allowance, Message, Outbox, Question }
 import ./schedule { Kind, Schedule }
 
+part tutor_rules
+
 pub type Choices = Int where it >= 2, "must be at least 2"
 pub type Wait = Int where it >= 1, "must be at least 1 day"
 
@@ -38,68 +40,8 @@ pub type Tutor {
   today: Day = 0,
   choice_order: random.Rng,
 }
+  // The allowance is the service's, and a text that has been sent counts against it for good.
   claim @outbox.allowance == @service.allowance
-
-  // No text of any kind is about a topic that hasn't been taught.
-  claim every message in @outbox.sent { is_taught(@course, message.topic(), @today) }
-  claim every entry in @markbook.entries { is_taught(@course, entry.question.topic, @today) }
-  claim if @newest is some(newest) { is_taught(@course, newest.question.topic, @today) }
-
-  // Nobody is asked about a topic within 14 days of a question on it that's still unanswered.
-  claim every later in 0..@outbox.sent.size {
-    every earlier in 0..later {
-      if @outbox.sent[later] is :question(again) {
-        not holds_back(@outbox.sent[earlier], @markbook, again.topic, again.asked_on)
-      }
-    }
-  }
-
-  // That covers every question, since each is in the markbook and is dated the day that it's sent.
-  claim every message in @outbox.sent {
-    if message is :question(asked) { @markbook.entries.get(asked.number - 1)?.question == asked }
-  }
-  claim every method {
-    every at in (old @outbox).sent.size..@outbox.sent.size {
-      if @outbox.sent[at] is :question(asked) { asked.asked_on == @today }
-    }
-  }
-
-  // Only a topic's last question can be holding it back, so its turn needn't keep the others.
-  claim every turn in @turns {
-    every text in @outbox.sent {
-      if text is :question(asked) and holds_back(text, @markbook, turn.topic, @today) {
-        turn.last_asked == asked
-      }
-    }
-  }
-
-  // No recap is sent twice, or on any day but that of its lesson, or by a service that has none.
-  claim every later in 0..@outbox.sent.size {
-    every earlier in 0..later {
-      if @outbox.sent[later] is :recap(_) { @outbox.sent[earlier] != @outbox.sent[later] }
-    }
-  }
-  claim every method {
-    every at in (old @outbox).sent.size..@outbox.sent.size {
-      if @outbox.sent[at] is :recap(topic) { @course.topics[topic].lesson_day == @today }
-    }
-  }
-  claim every message in @outbox.sent {
-    if message is :recap(topic) { @service.has_recaps and not @recaps_to_come.has(topic) }
-  }
-
-  // A question or a reminder leaves a text for feedback, and no recap takes it.
-  claim if @outbox.is_expecting_reply() { @outbox.room() >= 1 + @recaps_to_come.size }
-
-  // A text is only set aside for the recap of a lesson in the term, and nothing else takes it.
-  claim every topic in @recaps_to_come {
-    @service.has_recaps and topic < @course.topics.size and @course.is_in_term(topic)
-  }
-  claim every method {
-    if (old self).has_texts_for_recaps() { @has_texts_for_recaps() }
-  }
-
-  // A text that has been sent counts against the allowance for good.
   claim every method { @outbox.sent.starts_with(old @outbox.sent) }
 
   // A reply only comes in through `receive`, and the date only moves in `start_day`.
@@ -108,30 +50,35 @@ pub type Tutor {
   }
   claim every method except [start_day] { @today == old @today }
 
-spec fn is_taught(course: Course, topic: TopicId, day: Day) -> Bool {
-  topic < course.topics.size and course.topics[topic].lesson_day <= day
-}
+  // No text of any kind is about a topic that hasn't been taught.
+  claim every message in @outbox.sent { is_taught(@course, message.topic(), @today) }
+  claim every entry in @markbook.entries { is_taught(@course, entry.question.topic, @today) }
+  claim if @newest is some(newest) { is_taught(@course, newest.question.topic, @today) }
 
-// Whether this text is an unanswered question on the topic, sent less than 14 days before this day.
-spec fn holds_back(text: Message, markbook: Markbook, topic: TopicId, day: Day) -> Bool {
-  text is :question(asked)
-    and asked.topic == topic
-    and markbook.is_open(asked.number)
-    and day - asked.asked_on < 14
-}
+  // Nobody is asked about a topic within 14 days of a question on it that's still unanswered. That
+  // covers every question, since each is in the markbook and is dated the day that it's sent. Only
+  // a topic's last question can be holding it back, so its turn needn't keep the others.
+  claim @breaks_no_hold()
+  claim @has_every_question_in_markbook()
+  claim every method { @dates_new_questions_today(old @outbox) }
+  claim @has_every_hold_in_turns()
 
-spec fn Tutor.has_texts_for_recaps(self) -> Bool {
-  @outbox.sent.size + @recaps_to_come.size <= @service.allowance
-}
+  // No recap is sent twice, or on any day but that of its lesson, or by a service that has none.
+  claim @repeats_no_recap()
+  claim every method { @only_recaps_todays_lessons(old @outbox) }
+  claim every message in @outbox.sent {
+    if message is :recap(topic) { @service.has_recaps and not @recaps_to_come.has(topic) }
+  }
 
-// Whether this topic's recap has been sent, or is due on this day or later and has a text waiting.
-pub spec fn Tutor.is_recap_safe(self, topic: TopicId, day: Day) -> Bool {
-  @outbox.sent.has(:recap(topic))
-    or (@recaps_to_come.has(topic)
-      and @has_texts_for_recaps()
-      and topic < @course.topics.size
-      and day <= @course.topics[topic].lesson_day)
-}
+  // A text is only set aside for the recap of a lesson in the term, and nothing else takes it. Nor
+  // does a recap take the text that a question or a reminder leaves for feedback.
+  claim every topic in @recaps_to_come {
+    @service.has_recaps and topic < @course.topics.size and @course.is_in_term(topic)
+  }
+  claim every method {
+    if (old self).texts_not_set_aside() >= 0 { @texts_not_set_aside() >= 0 }
+  }
+  claim if @outbox.is_expecting_reply() { @texts_not_set_aside() >= 1 }
 
 // `order` has each topic once, in the order of their first turns.
 pub fn Tutor.new(course: read Course, service: Service, kind: Kind, order: [TopicId]) -> Tutor {
@@ -222,8 +169,7 @@ pub fn Tutor.receive(edit self, reply: Reply) -> Mark? {
 
   // A matched reply gets one feedback, unless the texts that are left are all set aside for recaps.
   // Any other reply gets nothing.
-  claim if result is some(mark)
-      and (old @outbox).sent.size + @recaps_to_come.size < @service.allowance {
+  claim if result is some(mark) and (old self).texts_not_set_aside() >= 1 {
     @outbox.sent == old @outbox.sent + [:feedback(mark.question)]
   } else {
     @outbox.sent == old @outbox.sent
@@ -238,7 +184,7 @@ pub fn Tutor.receive(edit self, reply: Reply) -> Mark? {
 // Sends a reminder or the next question, if either is due.
 pub fn Tutor.prompt(edit self) {
   // It leaves a text for feedback, as well as one for each recap to come.
-  claim @outbox.sent == old @outbox.sent or @outbox.room() >= 1 + @recaps_to_come.size
+  claim @outbox.sent == old @outbox.sent or @texts_not_set_aside() >= 1
 
   if @outbox.room_today(@today, @course.days) < texts_per_exchange { return }
   if @spare_texts() < texts_per_exchange { return }
@@ -277,7 +223,7 @@ fn Tutor.may_ask(self, turn: Turn) -> Bool {
 }
 
 fn Tutor.ask(edit self, topic: TopicId) {
-  proved require @spare_texts() >= texts_per_exchange
+  proved require @texts_not_set_aside() >= texts_per_exchange
 
   // Nobody is asked about a topic before its lesson, or while it's held back.
   proved require is_taught(@course, topic, @today)
