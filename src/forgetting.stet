@@ -34,7 +34,7 @@ pub fn Curve.after_recall(self, day: Day) -> Curve {
   Curve { level: 1.0, since: day, half_life: @half_life * (1.0 + growth_from_recall * effort) }
 }
 
-// Feedback teaches this share of what's missing.
+// Reading feedback, or a recap, teaches this share of what's missing.
 pub fn Curve.after_feedback(self, day: Day, share: F64) -> Curve {
   known = @recall(day)
   gain = (1.0 - known) * share

@@ -44,7 +44,8 @@ pub fn Outbox.send(edit self, message: Message) {
 }
 
 // The texts that can be spent today, if the allowance is to last the term. Each day releases an
-// equal share, and what's unspent carries over. Feedback can overdraw it, so it may be negative.
+// equal share, and what's unspent carries over. Feedback and recaps can overdraw it, so it may be
+// negative.
 pub fn Outbox.room_today(self, day: Int, days_in_term: Int) -> Int {
   require 0 <= day < days_in_term
   claim result <= @room()

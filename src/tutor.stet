@@ -25,6 +25,11 @@ const texts_per_exchange = 2
 // An unanswered question holds its topic back for this long.
 const days_held = 14
 
+// This seeds the draw of each question's right choice. Any fixed number would do, since a guess is
+// as likely to hit one choice as another, and a fixed one tells the tutor nothing about the pupil.
+// Changing it would change which guesses are lucky, and so every figure.
+const right_choice_seed = 0
+
 type Turn { topic: TopicId, last_asked: Question? = none }
 type Newest { question: Question, is_reminded: Bool = false }
 
@@ -38,7 +43,7 @@ pub type Tutor {
   recaps_to_come: Set<TopicId>,  // They're in the starting order, and each has a text set aside.
   newest: Newest? = none,
   today: Day = 0,
-  choice_order: random.Rng,
+  right_choice_luck: random.Rng,
 }
   // The allowance is the service's, and a text that has been sent counts against it for good.
   claim @outbox.allowance == @service.allowance
@@ -82,6 +87,7 @@ pub type Tutor {
 
 // `order` has each topic once, in the order of their first turns.
 pub fn Tutor.new(course: read Course, service: Service, kind: Kind, order: [TopicId]) -> Tutor {
+  // A lesson from before the term has no recap, so no text is set aside for one.
   lessons = order.filter(topic => course.is_in_term(topic))
   Tutor {
     outbox: Outbox(service.allowance),
@@ -91,7 +97,7 @@ pub fn Tutor.new(course: read Course, service: Service, kind: Kind, order: [Topi
     schedule: Schedule(kind, course, service.choices),
     turns: order.map(topic => Turn { topic }),
     recaps_to_come: if service.has_recaps { Set.of(lessons) } else { Set() },
-    choice_order: random.new(0),
+    right_choice_luck: random.new(right_choice_seed),
   }
 }
 
@@ -132,6 +138,9 @@ fn Tutor.send_recaps(edit self) {
 
   due = @recaps_to_come.keys().filter(topic => @course.topics[topic].lesson_day == @today)
   spec waiting = @recaps_to_come.keys()
+
+  // This drops today's lessons, and also those of any day that the caller skipped, whose recaps can
+  // no longer go. Otherwise their texts would stay set aside for good.
   @recaps_to_come.retain(topic => @course.topics[topic].lesson_day > @today)
 
   // No recap is both due and still to come, so today's only take the texts that were theirs.
@@ -183,7 +192,8 @@ pub fn Tutor.receive(edit self, reply: Reply) -> Mark? {
 
 // Sends a reminder or the next question, if either is due.
 pub fn Tutor.prompt(edit self) {
-  // It leaves a text for feedback, as well as one for each recap to come.
+  // It leaves a text for feedback, as well as one for each recap to come. Tutor's own claim says so
+  // only if the newest text is a question or a reminder, and this says so whatever it sends.
   claim @outbox.sent == old @outbox.sent or @texts_not_set_aside() >= 1
 
   if @outbox.room_today(@today, @course.days) < texts_per_exchange { return }
@@ -229,7 +239,7 @@ fn Tutor.ask(edit self, topic: TopicId) {
   proved require is_taught(@course, topic, @today)
   proved require every text in @outbox.sent { not holds_back(text, @markbook, topic, @today) }
 
-  question = @markbook.add_question(topic, @choice_order.below(@service.choices), @today)
+  question = @markbook.add_question(topic, @right_choice_luck.below(@service.choices), @today)
   @outbox.send(:question(question))
   @newest = Newest { question }
   @turns.retain(turn => turn.topic != topic)
