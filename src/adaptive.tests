@@ -1,4 +1,4 @@
-import ./samples { course_of }
+import ./fixtures { course_of }
 
 fn estimate_on(day: Day, course: Course, choices: Int = 4) -> Estimate {
   var estimate = Estimate(choices)

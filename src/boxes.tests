@@ -1,4 +1,4 @@
-import ./samples { course_of }
+import ./fixtures { course_of }
 
 // The days on which one topic is asked, if each question is answered at once with these marks.
 fn days_asked(marks: [Bool]) -> List<Day> {

@@ -1,12 +1,8 @@
 import ./phone_model
-import ./pupil { Percent, Population }
+import ./pupil { Percent }
 import ./report
-import ./samples { course_of, usual_setup }
+import ./fixtures { course_of, short_term, usual_setup, with_access, with_no_allowance }
 import ./term { Event }
-
-fn short_term() -> Setup {
-  usual_setup(course_of("A,,9,\nB,A,4,\nC,,6,\n", days: 12), 15)
-}
 
 fn is_mean(sample: Sample, values: [F64]) -> Bool {
   (sample.mean - values.sum() / F64(values.size)).abs() < 1e-12
@@ -18,8 +14,8 @@ fn count_events(terms: [Term], test: fn(Event) -> Bool) -> Int {
 
 // Works out a group's figures from the logs of these pupils, one at a time.
 fn expect_group(group: Group, setup: Setup, numbers: [Int]) {
-  silent = Setup { ..setup, service: Service { ..setup.service, allowance: 0 } }
-  alone = numbers.map(number => term.run(silent, :fixed, number))
+  no_allowance = with_no_allowance(setup)
+  alone = numbers.map(number => term.run(no_allowance, :fixed, number))
   expect group.pupils == numbers.size
   expect group.phone_evenings == count_events(alone, event => event is :has_phone)
   expect group.most_evenings == alone.map(run => run.phone_evenings()).max()
@@ -63,9 +59,7 @@ test "both groups match a plain count over their pupils" {
 
 test "if everyone has the same access, everyone has the least" {
   access = each(0, 100)
-  usual = short_term()
-  population = Population { ..usual.population, least_access: access, most_access: access }
-  expect compare(Setup { ..usual, population }, 8).least_access.pupils == 8
+  expect compare(with_access(short_term(), access, access), 8).least_access.pupils == 8
 }
 
 type Few = Int where 1 <= it <= 40
@@ -83,11 +77,10 @@ test "every run has the same limit, unless nobody is within it, and its group is
   runs: [(Int, Few); 4],
 ) {
   [least_access, most_access] = access.sorted() else panic("there are two")
-  usual = usual_setup(course_of("A,,9,\n", days), 6)
-  population = Population { ..usual.population, least_access, most_access }
+  usual = with_access(usual_setup(course_of("A,,9,\n", days), 6), least_access, most_access)
   var limits = phone_model.allowed_limits(days, least_access, most_access)
   for (seed, pupils) in runs {
-    setup = Setup { ..usual, population, seed }
+    setup = Setup { ..usual, seed }
     numbers = List.filled_by(pupils, at => Int(at) + 1)
     evenings = numbers.map(number => term.run(setup, :fixed, number).phone_evenings())
     comparison = compare(setup, pupils)

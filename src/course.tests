@@ -1,5 +1,5 @@
 import random
-import ./samples { course_of }
+import ./fixtures { course_of }
 
 test "topics are put in teaching order, whatever order the sheet has" {
   sheet = course_of("C,b; A ;a,5,2027-01-10\nB,A,7.5,\nA,,10,\nOld,,20,2026-12-31\n")

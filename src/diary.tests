@@ -1,10 +1,8 @@
-import ./pupil { Population }
-import ./samples { course_of, usual_setup }
+import ./fixtures { course_of, usual_setup, with_access }
 
 test "a pupil with no phone is only sent texts" {
   usual = usual_setup(course_of("Area,,0.01,\n", days: 15), 100)
-  population = Population { ..usual.population, least_access: 0, most_access: 0 }
-  expect render(Setup { ..usual, population }, :boxes, 5).lines() == [
+  expect render(with_access(usual, 0, 0), :boxes, 5).lines() == [
     "Pupil 5 under the boxes schedule",
     "2027-01-04  service  sends question 1 (Area)",
     "2027-01-07  service  sends a reminder of question 1 (Area)",

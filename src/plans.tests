@@ -1,10 +1,6 @@
-import ./samples { course_of, usual_setup }
+import ./fixtures { row_of, short_term }
 
 type Small = Int where 1 <= it <= 4
-
-fn short_term() -> Setup {
-  usual_setup(course_of("A,,9,\nB,A,4,\nC,,6,\n", days: 12), 15)
-}
 
 test "each combination is listed once and in order, however the lists are written" (
   allowances: [Small; 3],
@@ -15,12 +11,14 @@ test "each combination is listed once and in order, however the lists are writte
   for allowance in 1..=4 {
     for move_on_after in 1..=4 {
       if not allowances.has(allowance) or not move_on_waits.has(move_on_after) { continue }
-      silent = Service { allowance, choices: 5, remind_after: none, move_on_after }
+      no_reminders = Service { allowance, choices: 5, remind_after: none, move_on_after }
       for days in 1..move_on_after {
-        if reminder_waits.has(days) { expected.push(Service { ..silent, remind_after: days }) }
+        if reminder_waits.has(days) {
+          expected.push(Service { ..no_reminders, remind_after: days })
+        }
       }
 
-      if reminder_waits.any(wait => (wait else 99) >= move_on_after) { expected.push(silent) }
+      if reminder_waits.any(wait => (wait else 99) >= move_on_after) { expected.push(no_reminders) }
     }
   }
 
@@ -104,29 +102,15 @@ test "among equal costs, no texts is first, and then each service's schedules in
   expect tabulate(short_term(), listed, 2, 1).rows.map(row => row.plan) == expected
 }
 
-fn with_figures(
-  cost: Shillings,
-  everyone: Points,
-  least_access: Points,
-  margin: Points,
-) -> Figures {
-  Figures {
-    cost,
-    everyone: Recall { mean: everyone, margin },
-    least_access: Recall { mean: least_access, margin },
-  }
-}
-
 test "a plan is beaten by the least gain in any figure, unless there's a loss in another" {
   gains = [each(-1, 0, 1), each(-1, 0, 1), each(-1, 0, 1)]
-  other = with_figures(
+  other = row_of(
     10 - Shillings.units(gains[0]),
     70 + Points.units(gains[1]),
     60 + Points.units(gains[2]),
     each(0, 9),
   )
 
-  own = with_figures(10, 70, 60, 2)
-  rows = [own, other].map(figures => Row { plan: :no_texts, figures })
-  expect unbeaten(rows)[0] == (gains.has(-1) or not gains.has(1))
+  own = row_of(10, 70, 60, 2)
+  expect unbeaten([own, other])[0] == (gains.has(-1) or not gains.has(1))
 }

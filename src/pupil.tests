@@ -1,5 +1,5 @@
 import ./outbox { Message }
-import ./samples { course_of }
+import ./fixtures { course_of }
 import ./starting_order
 
 // These pupils always have the phone, read every text and reply at once.
@@ -28,16 +28,16 @@ fn Pupil.evening(edit self, day: Day, outbox: Outbox) -> List<Answer> {
   answers
 }
 
-// The answers that 4,000 pupils give to one question on this day.
+fn many_pupils(course: read Course, population: Population) -> List<Pupil> {
+  List.filled_by(4000, number => Pupil.invent(course, population, 1, number))
+}
+
+// The answers that those pupils give to one question on this day.
 fn answers_of_many(rows: Str, population: Population, day: Day) -> List<Answer> {
   course = course_of(rows)
   outbox = outbox_of([:question(question(1))])
-  var answers = List<Answer>()
-  for number in 0..4000 {
-    var pupil = Pupil.invent(course, population, 1, number)
-    answers.append(pupil.evening(day, outbox))
-  }
-
+  var pupils = many_pupils(course, population), answers = List<Answer>()
+  for edit pupil in pupils { answers.append(pupil.evening(day, outbox)) }
   answers
 }
 
@@ -227,10 +227,6 @@ test "exam recall is the mean over the topics, on the day of the exam" {
   expect Pupil { ..Pupil.invent(course, keen, 1, 1), memory }.exam_recall() == 0.3125
 }
 
-fn many_pupils(course: read Course, population: Population) -> List<Pupil> {
-  List.filled_by(4000, number => Pupil.invent(course, population, 1, number))
-}
-
 fn mean(values: [F64]) -> F64 { values.sum() / F64(values.size) }
 
 fn covariance(xs: [F64], ys: [F64]) -> F64 {
@@ -302,10 +298,7 @@ test "the next seed invents new pupils, and doesn't just renumber them" {
 
 // Pearson's correlation.
 fn correlation(xs: [F64], ys: [F64]) -> F64 {
-  mean_x = xs.sum() / F64(xs.size)
-  mean_y = ys.sum() / F64(ys.size)
-  products = List.filled_by(xs.size, at => (xs[at] - mean_x) * (ys[at] - mean_y))
-  products.sum() / (xs.sum(x => (x - mean_x).powi(2)) * ys.sum(y => (y - mean_y).powi(2))).sqrt()
+  covariance(xs, ys) / (covariance(xs, xs) * covariance(ys, ys)).sqrt()
 }
 
 // The numbers that were drawn when this pupil was invented.

@@ -1,6 +1,6 @@
 import ./comparison { Traffic }
 import ./sample { Sample }
-import ./samples { course_of, usual_setup }
+import ./fixtures { course_of, usual_setup }
 
 const traffic = Traffic {
   questions: 45,

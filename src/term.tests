@@ -4,7 +4,7 @@ import ./adaptive { Estimate }
 import ./boxes { Boxes }
 import ./course { TopicId }
 import ./pupil { Percent }
-import ./samples { course_of, usual_setup }
+import ./fixtures { course_of, usual_setup, with_access, with_no_allowance }
 
 type Small = Int where 1 <= it <= 9
 
@@ -111,12 +111,7 @@ test "each question is what its schedule's rule picks, of the topics that aren't
 test "questions and guesses use all of the service's choices, and no others" {
   choices = each(2, 6)
   usual = usual_setup(course_of("A,,0.01,\nB,,0.01,\nC,,0.01,\n", days: 100), 1000)
-  setup = Setup {
-    ..usual,
-    service: Service { ..usual.service, choices },
-    population: Population { ..usual.population, least_access: 90 },
-  }
-
+  setup = Setup { ..with_access(usual, 90, 90), service: Service { ..usual.service, choices } }
   var right = Set<Int>(), guessed = Set<Int>()
   for (_, event) in run(setup, :fixed, 1).events {
     if event is :sent(:question(question)) { right.add(question.right_choice) }
@@ -189,9 +184,8 @@ test "every schedule gets the same pupil, and none leaves the pupil worse off" (
   conditions: Conditions,
 ) {
   setup = conditions.setup()
-  silent = Setup { ..setup, service: Service { ..setup.service, allowance: 0 } }
   texted = run(setup, conditions.kind, 1).pupil
-  left_alone = run(silent, :fixed, 1).pupil
+  left_alone = run(with_no_allowance(setup), :fixed, 1).pupil
   expect texted.has_phone == left_alone.has_phone
 
   // The margin is for rounding, since practice splits one fall of the curve into two.
@@ -208,27 +202,15 @@ test "a reminder wait that isn't less than the move-on wait is the same as never
 }
 
 test "texts do nothing for a pupil who never has the phone" (conditions: Conditions) {
-  some_access = conditions.setup()
-  setup = Setup {
-    ..some_access,
-    population: Population { ..some_access.population, least_access: 0, most_access: 0 },
-  }
-
-  silent = Setup { ..setup, service: Service { ..setup.service, allowance: 0 } }
+  setup = with_access(conditions.setup(), 0, 0)
   expect run(setup, conditions.kind, 1).pupil.exam_recall()
-    == run(silent, :fixed, 1).pupil.exam_recall()
+    == run(with_no_allowance(setup), :fixed, 1).pupil.exam_recall()
 }
 
-// The topics that a pupil who never replies is asked about, one a day.
-fn silent_order(course: Course, kind: Kind, seed: Int, number: Int) -> List<TopicId> {
-  usual = usual_setup(course, 1000)
-  setup = Setup {
-    ..usual,
-    service: Service { ..usual.service, move_on_after: 1 },
-    population: Population { ..usual.population, least_access: 0, most_access: 0 },
-    seed,
-  }
-
+// The topics that a pupil with no phone is asked about, one a day.
+fn order_asked(course: Course, kind: Kind, seed: Int, number: Int) -> List<TopicId> {
+  no_phone = with_access(usual_setup(course, 1000), 0, 0)
+  setup = Setup { ..no_phone, service: Service { ..no_phone.service, move_on_after: 1 }, seed }
   run(setup, kind, number).tutor.markbook.entries.map(entry => entry.question.topic)
 }
 
@@ -271,7 +253,7 @@ test "each starting order is as common as it should be, whatever the topics are 
   pupils = 1000
   var times_seen = Map<List<TopicId>, Int>(), chance_seen = 0.0
   for number in 1..=pupils {
-    times_seen.increment(silent_order(course, :fixed, seed, number))
+    times_seen.increment(order_asked(course, :fixed, seed, number))
   }
 
   for order, times in times_seen {
@@ -288,7 +270,7 @@ test "each starting order is as common as it should be, whatever the topics are 
 test "a pupil has one starting order under every schedule" (seed: Int, number: Int) {
   // The topics are alike, so that the order is all that any schedule has to go by.
   course = course_of("A,,5,\nB,,5,\nC,,5,\nD,,5,\nE,,5,\n", days: 5)
-  expect silent_order(course, each(Kind.all), seed, number)
+  expect order_asked(course, each(Kind.all), seed, number)
     == starting_order.draw(course, seed, number)
 }
 

@@ -1,5 +1,5 @@
 import ./outbox { Message }
-import ./samples { course_of }
+import ./fixtures { course_of }
 
 const ample = Service { allowance: 1000, choices: 4, remind_after: 3, move_on_after: 7 }
 

@@ -1,7 +1,7 @@
 // Runs the real main on a simulated machine, for the tests in this folder.
 import server/scenarios { CommandResult, run_command, write_file }
 import ../main
-import ../samples { header }
+import ../fixtures { header }
 import ../schedule { Kind }
 
 // Runs a whole command line on a new machine, whose only file is this sheet, as t.csv.

@@ -1,6 +1,6 @@
 // Reading the options: which output they ask for, and what's refused.
 import server/scenarios { CommandResult }
-import ../samples { header }
+import ../fixtures { header }
 import ./harness { five_weeks, four_topics, maths, maths_term, printed_lines, run, run_line }
 
 fn expect_refused(options: Str, message: Str) {

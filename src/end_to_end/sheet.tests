@@ -1,6 +1,6 @@
 // Reading the sheet of topics.
 import server/scenarios { CommandResult }
-import ../samples { header }
+import ../fixtures { header }
 import ./harness { expect_diaries, five_weeks, maths_term, no_phone, run, run_line }
 
 test "turning the sheet upside down doesn't change the report" with scenarios {

@@ -3,7 +3,7 @@ import server/scenarios { CommandResult }
 import ../comparison
 import ../pupil { Population }
 import ../report
-import ../samples { course_of, usual_setup }
+import ../fixtures { course_of, usual_setup }
 import ../schedule { Kind }
 import ../term { Setup }
 import ../tutor { Service }
