@@ -1,6 +1,7 @@
 // Works out the least-access limit from the chances of the phone's comings and goings, without
 // inventing any pupil. So no seed can move it.
-import ./pupil { Percent, streakiness }
+import ./percentages { Percent }
+import ./pupil { streakiness }
 
 // The range of access is cut into this many slices, and each is judged by its middle. More access
 // never makes few evenings likelier, so a share of the pupils is out by at most half a point.

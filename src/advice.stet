@@ -1,6 +1,6 @@
 // Recommends one of the listed plans, for a budget or a target.
-import ./plans { Figures, Points, Recall, Row, Shillings }
-import ./pupil { Percent }
+import ./percentages { Percent, Points }
+import ./plans { Figures, Recall, Row, Shillings }
 
 pub type Budget = Shillings where 0 <= it <= 1_000_000
 

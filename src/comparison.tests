@@ -1,5 +1,5 @@
 import ./phone_model
-import ./pupil { Percent }
+import ./percentages { Percent }
 import ./report
 import ./fixtures { course_of, short_term, usual_setup, with_access, with_no_allowance }
 import ./term { Event }

@@ -1,8 +1,9 @@
 // Courses, setups and rows of plans that the tests share.
 import time
 import ./course { Course }
-import ./plans { Figures, Points, Recall, Row, Shillings }
-import ./pupil { Percent, Population }
+import ./percentages { Percent, Points }
+import ./plans { Figures, Recall, Row, Shillings }
+import ./pupil { Population }
 import ./term { Setup }
 import ./tutor { Service }
 

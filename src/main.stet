@@ -9,9 +9,10 @@ import ./arguments
 import ./comparison { PupilCount }
 import ./course
 import ./diary
+import ./percentages { Percent }
 import ./plan_report
 import ./plans { Price }
-import ./pupil { Percent, Population, Speed }
+import ./pupil { Population, Speed }
 import ./report
 import ./schedule { Kind }
 import ./term { Setup }

@@ -1,7 +1,7 @@
 // Tries whole plans on the same pupils, and works out what each costs and how much is recalled.
 import ./comparison { Comparison, Group, PupilCount }
 import ./outbox { Allowance }
-import ./report
+import ./percentages { Points, points }
 import ./sample { Sample }
 import ./schedule { Kind }
 import ./term { Setup }
@@ -9,9 +9,6 @@ import ./tutor { Choices, Service, Wait }
 
 pub type Shillings = Decimal(2)
 pub type Price = Shillings where 0.01 <= it <= 1_000_000
-
-// A percentage as it's printed. Plans are only ever compared by their printed figures.
-pub type Points = Decimal(1)
 
 pub type Plan = no_texts | texts(kind: Kind, service: Service)
 
@@ -118,11 +115,6 @@ fn mean_cost(group: Group, kind: Kind, price: Shillings) -> Shillings {
 
 fn as_printed(recall: Sample) -> Recall {
   Recall { mean: points(recall.mean), margin: recall.margin().map(margin => points(margin)) }
-}
-
-// Reading back the report's own text means that the two can't round differently.
-fn points(share: F64) -> Points {
-  Points.read(report.points(share)) else panic("a share prints as a number with one decimal")
 }
 
 // Says of each row whether it's unbeaten.

@@ -1,4 +1,5 @@
 import ./fixtures { row_of, short_term }
+import ./report
 
 type Small = Int where 1 <= it <= 4
 

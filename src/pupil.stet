@@ -4,8 +4,8 @@ import ./course { Course, Day, TopicId }
 import ./forgetting { Curve }
 import ./markbook { Reply, SentReply }
 import ./outbox { Outbox, Question }
+import ./percentages { Percent }
 
-pub type Percent = Int where 0 <= it <= 100
 pub type Speed = Int where it >= 1, "must be at least 1"
 
 // What the pupils are like. All of these are percentages.

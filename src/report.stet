@@ -2,6 +2,7 @@
 import unicode
 import ./comparison { Comparison, Group, Outcome }
 import ./course { Course }
+import ./percentages { points }
 import ./schedule { Kind }
 import ./term { Setup }
 
@@ -103,8 +104,5 @@ fn row(outcome: Outcome, pupils: Int, has_recaps: Bool) -> List<Text> {
 }
 
 fn mean(total: Int, pupils: Int) -> Text { (F64(total) / F64(pupils)).to_fixed(1) }
-
-// Rounding first stops a lead that's 0 but for rounding from printing as -0.0.
-pub fn points(share: F64) -> Text { (100.0 * share).round_to(1).to_fixed(1) }
 
 pub fn percent(share: F64) -> Text { "{points(share)}%" }

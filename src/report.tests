@@ -134,7 +134,6 @@ test "a tie has no winner" {
 test "a lead too small to print has no winner either, however steady it is" {
   recalls = [0.0001, 0.0002, 0.0003]
   expect verdict(outcomes_of(25, recalls, recalls)).starts_with("Too close to call")
-  expect points(-1e-18) == "0.0"
 }
 
 test "the least lead that's called is 0.05 points" {

@@ -2,7 +2,7 @@
 import ./adaptive { Estimate }
 import ./boxes { Boxes }
 import ./course { TopicId }
-import ./pupil { Percent }
+import ./percentages { Percent }
 import ./fixtures { course_of, usual_setup, with_access, with_no_allowance }
 
 type Small = Int where 1 <= it <= 9
