@@ -1,10 +1,10 @@
 // One pupil's term under one schedule, text by text, so that the staff can see what's simulated.
 import unicode
 import ./course { Course }
+import ./layout
 import ./markbook { Mark, Reply }
 import ./outbox { Question }
 import ./pupil { Answer }
-import ./report
 import ./schedule { Kind }
 import ./term { Event, Setup }
 
@@ -20,7 +20,7 @@ pub fn render(setup: Setup, kind: Kind, number: Int) -> Text {
   "Pupil {number} under the {kind.name} schedule\n"
     + unicode.format_table(rows, [])
     + "Sent {run.tutor.outbox.sent.size} of {setup.service.allowance.with_noun("text")}. "
-    + "Expected exam recall is {report.percent(run.exam_recall())}.\n"
+    + "Expected exam recall is {layout.percent(run.exam_recall())}.\n"
 }
 
 // Returns who acted, and what they did.

@@ -2,8 +2,8 @@
 import ./advice { Goal }
 import ./comparison { Comparison }
 import ./course { Course }
+import ./layout
 import ./plans { Plan, Price, Recall, Row, Table }
-import ./report
 import ./tutor { Service }
 
 pub fn render(course: Course, price: Price, tried: Table, goal: Goal) -> Text {
@@ -13,10 +13,10 @@ pub fn render(course: Course, price: Price, tried: Table, goal: Goal) -> Text {
     lines.push(cells(tried.rows[at], is_unbeaten))
   }
 
-  "{report.term_summary(course)}, at {price} a text\n\n"
-    + report.group_heading(report.everyone_title(everyone), everyone)
-    + report.group_heading(report.least_access_title(least_access, evenings_limit), least_access)
-    + report.format_figures(lines)
+  "{layout.term_summary(course)}, at {price} a text\n\n"
+    + layout.everyone_heading(everyone)
+    + layout.least_access_heading(least_access, evenings_limit)
+    + layout.format_figures(lines)
     + recommendation(tried.rows, goal)
     + "\n{legend}"
 }

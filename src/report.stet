@@ -1,21 +1,18 @@
 // Lays out a comparison for the staff to read.
-import unicode
 import ./comparison { Comparison, Group, Outcome }
-import ./course { Course }
+import ./layout { mean, percent }
 import ./percentages { points }
 import ./schedule { Kind }
 import ./term { Setup }
 
 pub fn render(setup: Setup, comparison: Comparison) -> Text {
   Comparison { everyone, least_access, evenings_limit } = comparison
+  allowance = setup.service.allowance
+  has_recaps = setup.service.has_recaps
   [
-    "{term_summary(setup.course)}, at most {setup.service.allowance.with_noun("text")} a pupil\n",
-    section(everyone_title(everyone), everyone, setup.service.has_recaps),
-    section(
-      least_access_title(least_access, evenings_limit),
-      least_access,
-      setup.service.has_recaps,
-    ),
+    "{layout.term_summary(setup.course)}, at most {allowance.with_noun("text")} a pupil\n",
+    layout.everyone_heading(everyone) + section(everyone, has_recaps),
+    layout.least_access_heading(least_access, evenings_limit) + section(least_access, has_recaps),
     legend,
   ].join("\n")
 }
@@ -28,43 +25,44 @@ const legend: Text = """
 
   """
 
-pub fn term_summary(course: Course) -> Text {
-  "{course.topics.size.with_noun("topic")}, {course.days.with_noun("day")} from {course.start} "
-    + "to the exam on {course.date(course.days)}"
+table Column | title: Str {
+  schedule   | "Schedule"
+  recall     | "Recall"
+  questions  | "Questions"
+  feedback   | "Feedback"
+  reminders  | "Reminders"
+  recaps     | "Recaps"
+  most       | "Most"
+  unmatched  | "Unmatched"
 }
 
-pub fn everyone_title(group: Group) -> Text { "Everyone: {group.pupils.with_noun("pupil")}" }
-
-pub fn least_access_title(group: Group, evenings_limit: Int) -> Text {
-  "Least phone access: {group.pupils.with_noun("pupil")}, "
-    + "with the phone on at most {evenings_limit.with_noun("evening")}"
-}
-
-pub fn group_heading(title: Str, group: Group) -> Text {
-  "{title} ({mean(group.phone_evenings, group.pupils)} phone evenings on average)\n"
-}
-
-fn columns(has_recaps: Bool) -> List<Text> {
-  var names: List<Text> = ["Schedule", "Recall", "Questions", "Feedback", "Reminders"]
-  if has_recaps { names.push("Recaps") }
-  names + ["Most", "Unmatched"]
-}
-
-fn section(title: Str, group: Group, has_recaps: Bool) -> Text {
+// What goes under a group's heading: a row for each schedule, and then the verdict.
+fn section(group: Group, has_recaps: Bool) -> Text {
+  columns = Column.all.filter(column => has_recaps or column is not :recaps)
   var rows: List<List<Text>> = [
-    columns(has_recaps),
+    columns.map(column => "{column.title}"),
     ["no texts", percent(group.recall_without_texts.mean)],
   ]
-  for outcome in group.outcomes { rows.push(row(outcome, group.pupils, has_recaps)) }
+  for outcome in group.outcomes {
+    rows.push(columns.map(column => cell(column, outcome, group.pupils)))
+  }
 
-  group_heading(title, group) + format_figures(rows) + "{verdict(group.outcomes)}\n"
+  layout.format_figures(rows) + "{verdict(group.outcomes)}\n"
 }
 
-// The first row names the columns. Every column but the first is aligned to the right.
-pub fn format_figures(rows: [List<Text>]) -> Text {
-  alignments =
-    List<unicode.Align>.filled_by(rows[0].size, at => if at == 0 { :left } else { :right })
-  unicode.format_table(rows, alignments)
+fn cell(column: Column, outcome: Outcome, pupils: Int) -> Text {
+  traffic = outcome.traffic
+  match column {
+    :schedule => outcome.kind.name
+    :recall => percent(outcome.recall.mean)
+    :questions => mean(traffic.questions, pupils)
+    :feedback => mean(traffic.feedback, pupils)
+    :reminders => mean(traffic.reminders, pupils)
+    :recaps => mean(traffic.recaps, pupils)
+    :most => traffic.most_texts.with_commas()
+    :unmatched if traffic.replies == 0 => "-"
+    :unmatched => percent(F64(traffic.unmatched) / F64(traffic.replies))
+  }
 }
 
 // A smaller lead than this prints as 0.0 points.
@@ -85,24 +83,3 @@ fn verdict(outcomes: [Outcome]) -> Text {
   opening = if is_clear { "Best" } else { "Too close to call" }
   "{opening}: {top.kind.name} leads {leads.join(" and ")} points."
 }
-
-fn row(outcome: Outcome, pupils: Int, has_recaps: Bool) -> List<Text> {
-  traffic = outcome.traffic
-  var cells: List<Text> = [
-    outcome.kind.name,
-    percent(outcome.recall.mean),
-    mean(traffic.questions, pupils),
-    mean(traffic.feedback, pupils),
-    mean(traffic.reminders, pupils),
-  ]
-
-  if has_recaps { cells.push(mean(traffic.recaps, pupils)) }
-  cells + [
-    traffic.most_texts.with_commas(),
-    if traffic.replies == 0 { "-" } else { percent(F64(traffic.unmatched) / F64(traffic.replies)) },
-  ]
-}
-
-fn mean(total: Int, pupils: Int) -> Text { (F64(total) / F64(pupils)).to_fixed(1) }
-
-pub fn percent(share: F64) -> Text { "{points(share)}%" }

@@ -43,8 +43,8 @@ test "each figure is in its own column" {
     outcomes: outcomes_of(5, [0.456, 0.5, 0.6], [0.456, 0.5, 0.6]),
   }
 
-  expect section("Some", group, has_recaps: false).lines() == [
-    "Some (12.3 phone evenings on average)",
+  expect layout.everyone_heading(group) == "Everyone: 10 pupils (12.3 phone evenings on average)\n"
+  expect section(group, has_recaps: false).lines() == [
     "Schedule  Recall  Questions  Feedback  Reminders  Most  Unmatched",
     "no texts   10.0%",
     "fixed      45.6%        4.5       3.2        0.7     9      12.5%",
@@ -57,7 +57,7 @@ test "each figure is in its own column" {
     Outcome { ..outcome, traffic: Traffic { ..traffic, recaps: 10 * Int(outcome.kind) } }
   })
 
-  expect section("Some", Group { ..group, outcomes }, has_recaps: true).lines()[1..6] == [
+  expect section(Group { ..group, outcomes }, has_recaps: true).lines()[..5] == [
     "Schedule  Recall  Questions  Feedback  Reminders  Recaps  Most  Unmatched",
     "no texts   10.0%",
     "fixed      45.6%        4.5       3.2        0.7     0.0     9      12.5%",

@@ -1,6 +1,7 @@
 // That the report and the diary show the simulation that was asked for.
 import server/scenarios { CommandResult }
 import ../comparison
+import ../layout
 import ../pupil { Population }
 import ../report
 import ../fixtures { course_of, usual_setup }
@@ -82,7 +83,7 @@ test "the diary shows the same pupil as the report, under each schedule" with sc
 test "the diary is of the pupil with that number, whatever --pupils is" with scenarios {
   setup = usual_setup(course_of(two_topics), 25)
   endings = Kind.all.map(kind => {
-    "Expected exam recall is {report.percent(term.run(setup, kind, 7).exam_recall())}."
+    "Expected exam recall is {layout.percent(term.run(setup, kind, 7).exam_recall())}."
   })
 
   options = "--exam 2027-02-03 --allowance 25 --pupils 2 --diary 7"

@@ -1,0 +1,34 @@
+// The headings and the forms of figures that the report, the table of plans and the diary share.
+import unicode
+import ./comparison { Group }
+import ./course { Course }
+import ./percentages { points }
+
+pub fn term_summary(course: Course) -> Text {
+  "{course.topics.size.with_noun("topic")}, {course.days.with_noun("day")} from {course.start} "
+    + "to the exam on {course.date(course.days)}"
+}
+
+pub fn everyone_heading(group: Group) -> Text {
+  "Everyone: {group.pupils.with_noun("pupil")} ({mean_evenings(group)})\n"
+}
+
+pub fn least_access_heading(group: Group, evenings_limit: Int) -> Text {
+  "Least phone access: {group.pupils.with_noun("pupil")}, "
+    + "with the phone on at most {evenings_limit.with_noun("evening")} ({mean_evenings(group)})\n"
+}
+
+fn mean_evenings(group: Group) -> Text {
+  "{mean(group.phone_evenings, group.pupils)} phone evenings on average"
+}
+
+// The first row names the columns. Every column but the first is aligned to the right.
+pub fn format_figures(rows: [List<Text>]) -> Text {
+  alignments =
+    List<unicode.Align>.filled_by(rows[0].size, at => if at == 0 { :left } else { :right })
+  unicode.format_table(rows, alignments)
+}
+
+pub fn mean(total: Int, pupils: Int) -> Text { (F64(total) / F64(pupils)).to_fixed(1) }
+
+pub fn percent(share: F64) -> Text { "{points(share)}%" }
