@@ -1,5 +1,5 @@
 import ./phone_model
-import ./fixtures { course_of, usual_setup, with_access }
+import ./fixtures { course_of, usual_service, usual_setup, with_access }
 import ./term
 
 type Days = Int where 1 <= it <= 120
@@ -23,8 +23,9 @@ test "in the longest term, the limit is a quarter of the way up the range of acc
 // This is what notices if pupils come to be invented in some other way.
 test "the share within each limit is that of the pupils who are really invented" {
   (days, least_access, most_access) = each((3, 0, 100), (12, 10, 90), (40, 20, 20), (40, 85, 100))
-  setup = with_access(usual_setup(course_of("A,,9,\n", days), 0), least_access, most_access)
-  evenings = List.filled_by(10_000, at => term.run(setup, :fixed, at + 1).phone_evenings())
+  setup = with_access(usual_setup(course_of("A,,9,\n", days)), least_access, most_access)
+  service = usual_service(0)
+  evenings = List.filled_by(10_000, at => term.run(setup, service, :fixed, at + 1).phone_evenings())
   for limit in 0..days {
     // Two points is at least four standard errors.
     invented = F64(evenings.count(count => count <= limit)) / F64(evenings.size)

@@ -37,15 +37,13 @@ pub data Group {
 // The least-access pupils are those with the phone on at most `evenings_limit` evenings.
 pub data Comparison { everyone: Group, least_access: Group, evenings_limit: Int }
 
-pub fn compare(setup: Setup, pupils: PupilCount) -> Comparison {
-  silent = Setup { ..setup, service: Service { ..setup.service, allowance: 0 } }
-
+pub fn compare(setup: Setup, service: Service, pupils: PupilCount) -> Comparison {
   // Pupils with the same number of phone evenings are pooled, so memory doesn't grow with `pupils`.
   pools = parallel.fold(
     pupils,
     parts,
     Map<Int, Group>(),
-    (edit pools, at) => pool(edit pools, one_pupil(setup, silent, at + 1)),
+    (edit pools, at) => pool(edit pools, one_pupil(setup, service, at + 1)),
     (edit pools, take later) => {
       for _, group in later { pool(edit pools, group) }
     },
@@ -81,14 +79,9 @@ fn grouped(rising: [Group], usual_limit: Int) -> Comparison {
   Comparison { everyone: merged(rising), least_access: merged(within), evenings_limit }
 }
 
-fn one_pupil(setup: Setup, silent: Setup, number: Int) -> Group {
-  proved require identical(silent, Setup {
-    ..setup,
-    service: Service { ..setup.service, allowance: 0 },
-  })
-
+fn one_pupil(setup: Setup, service: Service, number: Int) -> Group {
   // Every schedule, and sending nothing, is tried on the same pupil with the same phone evenings.
-  claim every term.run(_, _, _) returned tried { tried.is_of(setup, number) }
+  claim every term.run(_, _, _, _) returned tried { tried.is_of(setup, number) }
 
   // Each schedule is credited with the recall from its own term.
   claim result.outcomes.size == Kind.all.size
@@ -96,15 +89,18 @@ fn one_pupil(setup: Setup, silent: Setup, number: Int) -> Group {
     result.outcomes[Int(kind)].kind == kind
       and identical(
         result.outcomes[Int(kind)].recall.mean,
-        term.run(setup, kind, number).exam_recall(),
+        term.run(setup, service, kind, number).exam_recall(),
       )
   }
 
-  claim identical(result.recall_without_texts.mean, term.run(silent, :fixed, number).exam_recall())
+  claim identical(
+    result.recall_without_texts.mean,
+    term.run(setup, Service { ..service, allowance: 0 }, :fixed, number).exam_recall(),
+  )
 
-  left_alone = term.run(silent, :fixed, number)
+  left_alone = term.run(setup, Service { ..service, allowance: 0 }, :fixed, number)
   evenings = left_alone.phone_evenings()
-  terms = Kind.all.map(kind => term.run(setup, kind, number))
+  terms = Kind.all.map(kind => term.run(setup, service, kind, number))
   recalls = terms.map(run => run.exam_recall())
   Group {
     pupils: 1,

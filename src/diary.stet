@@ -7,9 +7,10 @@ import ./outbox { Question }
 import ./pupil { Answer }
 import ./schedule { Kind }
 import ./term { Event, Setup }
+import ./tutor { Service }
 
-pub fn render(setup: Setup, kind: Kind, number: Int) -> Text {
-  run = term.run(setup, kind, number)
+pub fn render(setup: Setup, service: Service, kind: Kind, number: Int) -> Text {
+  run = term.run(setup, service, kind, number)
   var rows = List<List<Text>>()
   for at, (day, event) in run.events {
     is_new_day = at == 0 or run.events[at - 1].0 != day
@@ -19,7 +20,7 @@ pub fn render(setup: Setup, kind: Kind, number: Int) -> Text {
 
   "Pupil {number} under the {kind.name} schedule\n"
     + unicode.format_table(rows, [])
-    + "Sent {run.tutor.outbox.sent.size} of {setup.service.allowance.with_noun("text")}. "
+    + "Sent {run.tutor.outbox.sent.size} of {service.allowance.with_noun("text")}. "
     + "Expected exam recall is {layout.percent(run.exam_recall())}.\n"
 }
 

@@ -1,8 +1,8 @@
-import ./fixtures { course_of, usual_setup, with_access }
+import ./fixtures { course_of, usual_service, usual_setup, with_access }
 
 test "a pupil with no phone is only sent texts" {
-  usual = usual_setup(course_of("Area,,0.01,\n", days: 15), 100)
-  expect render(with_access(usual, 0, 0), :boxes, 5).lines() == [
+  usual = usual_setup(course_of("Area,,0.01,\n", days: 15))
+  expect render(with_access(usual, 0, 0), usual_service(100), :boxes, 5).lines() == [
     "Pupil 5 under the boxes schedule",
     "2027-01-04  service  sends question 1 (Area)",
     "2027-01-07  service  sends a reminder of question 1 (Area)",

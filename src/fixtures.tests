@@ -1,4 +1,4 @@
-// Courses, setups and rows of plans that the tests share.
+// Courses, setups, services and rows of plans that the tests share.
 import time
 import ./course { Course }
 import ./percentages { Percent, Points }
@@ -16,10 +16,9 @@ pub fn course_of(rows: Str, days: Int = 30) -> Course {
 }
 
 // The command's default assumptions.
-pub fn usual_setup(take course: Course, allowance: Int) -> Setup {
+pub fn usual_setup(take course: Course) -> Setup {
   Setup {
     course,
-    service: Service { allowance, choices: 4, remind_after: 3, move_on_after: 7 },
     population: Population {
       least_access: 10,
       most_access: 90,
@@ -32,17 +31,18 @@ pub fn usual_setup(take course: Course, allowance: Int) -> Setup {
 }
 
 // Three topics over 12 days, which is quick to run for many pupils.
-pub fn short_term() -> Setup {
-  usual_setup(course_of("A,,9,\nB,A,4,\nC,,6,\n", days: 12), 15)
-}
+pub fn short_term() -> Setup { usual_setup(course_of("A,,9,\nB,A,4,\nC,,6,\n", days: 12)) }
 
 pub fn with_access(setup: Setup, least_access: Percent, most_access: Percent) -> Setup {
   Setup { ..setup, population: Population { ..setup.population, least_access, most_access } }
 }
 
-pub fn with_no_allowance(setup: Setup) -> Setup {
-  Setup { ..setup, service: Service { ..setup.service, allowance: 0 } }
+// The command's default choices and waits.
+pub fn usual_service(allowance: Int, has_recaps: Bool = false) -> Service {
+  Service { allowance, choices: 4, remind_after: 3, move_on_after: 7, has_recaps }
 }
+
+pub fn with_no_allowance(service: Service) -> Service { Service { ..service, allowance: 0 } }
 
 // A row of the table of plans, for tests in which only its figures matter.
 pub fn row_of(cost: Shillings, everyone: Points, least_access: Points, margin: Points? = 0) -> Row {

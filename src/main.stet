@@ -111,10 +111,9 @@ fn asks_for_plans(options: Options) -> Literal? {
   none
 }
 
-fn read_setup(options: Options, service: Service) -> Setup {
+fn read_setup(options: Options) -> Setup {
   Setup {
     course: course.read(io.read_text(options.topics.path()), options.start, options.exam),
-    service,
     population: Population {
       least_access: options.least_access,
       most_access: options.most_access,
@@ -134,7 +133,7 @@ fn main() -> u8 {
   options = cli.read<Options>("practice") catch e { return cli.report(e) }
   request = read_request(options) catch e { return cli.report(e) }
   file = options.topics.text()
-  setup = read_setup(options, request.services[0]) catch e {
+  setup = read_setup(options) catch e {
     return match e {
       io.Error(problem) => report_error(2, "{problem.unquoted()}")
       csv.ParseError(problem) => report_error(1, "{file}: {problem}")
@@ -143,9 +142,11 @@ fn main() -> u8 {
     }
   }
 
+  service = request.services[0]
   output = match request.output {
-    :report => report.render(setup, comparison.compare(setup, options.pupils))
-    :diary(number) => Kind.all.map(kind => diary.render(setup, kind, number)).join("\n")
+    :report =>
+      report.render(setup.course, service, comparison.compare(setup, service, options.pupils))
+    :diary(number) => Kind.all.map(kind => diary.render(setup, service, kind, number)).join("\n")
     :plans(price, goal) => {
       tried = plans.tabulate(setup, request.services, options.pupils, price)
       plan_report.render(setup.course, price, tried, goal)

@@ -62,7 +62,7 @@ pub fn tabulate(setup: Setup, services: [Service], pupils: PupilCount, price: Pr
   // setup's pupils, and doesn't depend on the other services.
   claim every row in result.rows {
     if row.plan is :texts(kind, service) {
-      if comparison.compare(Setup { ..setup, service }, pupils) returns tried {
+      if comparison.compare(setup, service, pupils) returns tried {
         if figures_of(tried, kind, price) returns figures { row.figures == figures }
       }
     }
@@ -70,10 +70,10 @@ pub fn tabulate(setup: Setup, services: [Service], pupils: PupilCount, price: Pr
 
   // Each service gets a whole comparison of its own, just as it does in the report. Adding the
   // pupils up in any other way could round differently.
-  baseline = comparison.compare(Setup { ..setup, service: services[0] }, pupils)
+  baseline = comparison.compare(setup, services[0], pupils)
   var rows = [row_without_texts(baseline)] + rows_of(baseline, services[0], price)
   for service in services[1..] {
-    rows.append(rows_of(comparison.compare(Setup { ..setup, service }, pupils), service, price))
+    rows.append(rows_of(comparison.compare(setup, service, pupils), service, price))
   }
 
   Table { baseline, rows: rows.sorted_by(row => row.figures.cost) }

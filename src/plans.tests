@@ -1,4 +1,4 @@
-import ./fixtures { row_of, short_term }
+import ./fixtures { row_of, short_term, usual_service }
 import ./report
 
 type Small = Int where 1 <= it <= 4
@@ -38,12 +38,11 @@ test "each plan's recall is the report's, whichever other plans are listed" {
   expect rows.size == 1 + 3 * listed.size
   for row in rows {
     (name, service) = match row.plan {
-      :no_texts => ("no texts", setup.service)
+      :no_texts => ("no texts", usual_service(15))
       :texts(kind, service) => (kind.name, service)
     }
 
-    alone = Setup { ..setup, service }
-    reported = report.render(alone, comparison.compare(alone, 5))
+    reported = report.render(setup.course, service, comparison.compare(setup, service, 5))
       .lines()
       .filter_map(line => line.strip_prefix(name))
       .map(rest => "{rest.trim().cut(' ').0}")
@@ -56,7 +55,7 @@ test "every plan has the groups that head the table, and keeps to its own allowa
   listed = services([2, 3, 15], [1], [1, 7], 4, has_recaps: each(false, true))
   baseline = tabulate(setup, listed, 6, 1).baseline
   for service in listed {
-    tried = comparison.compare(Setup { ..setup, service }, 6)
+    tried = comparison.compare(setup, service, 6)
     expect tried.evenings_limit == baseline.evenings_limit
     for (own, shown) in [
       (tried.everyone, baseline.everyone),
@@ -69,14 +68,13 @@ test "every plan has the groups that head the table, and keeps to its own allowa
 }
 
 test "a cost is the least whole number of cents that pays for every text sent" (price: Price) {
-  has_recaps = each(false, true)
-  usual = short_term()
-  setup = Setup { ..usual, service: Service { ..usual.service, has_recaps } }
-  for row in tabulate(setup, services([15], [3], [7], 4, has_recaps), 7, price).rows {
+  setup = short_term()
+  service = usual_service(15, has_recaps: each(false, true))
+  for row in tabulate(setup, [service], 7, price).rows {
     texts = match row.plan {
       :no_texts => 0
       :texts(kind, _) => List
-        .filled_by(7, at => term.run(setup, kind, at + 1))
+        .filled_by(7, at => term.run(setup, service, kind, at + 1))
         .sum(run => run.tutor.outbox.sent.size)
     }
 
@@ -86,7 +84,7 @@ test "a cost is the least whole number of cents that pays for every text sent" (
 
 test "recaps leave the row for no texts as it is" {
   [without, with_recaps] = [false, true].map(has_recaps => {
-    tabulate(short_term(), services([15], [3], [7], 4, has_recaps), 40, 1).rows
+    tabulate(short_term(), [usual_service(15, has_recaps)], 40, 1).rows
   }) else panic("there are two tables")
 
   expect without[0].plan is :no_texts and with_recaps[0] == without[0]

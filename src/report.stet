@@ -1,16 +1,16 @@
 // Lays out a comparison for the staff to read.
 import ./comparison { Comparison, Group, Outcome }
+import ./course { Course }
 import ./layout { mean, percent }
 import ./percentages { points }
 import ./schedule { Kind }
-import ./term { Setup }
+import ./tutor { Service }
 
-pub fn render(setup: Setup, comparison: Comparison) -> Text {
+pub fn render(course: Course, service: Service, comparison: Comparison) -> Text {
   Comparison { everyone, least_access, evenings_limit } = comparison
-  allowance = setup.service.allowance
-  has_recaps = setup.service.has_recaps
+  has_recaps = service.has_recaps
   [
-    "{layout.term_summary(setup.course)}, at most {allowance.with_noun("text")} a pupil\n",
+    "{layout.term_summary(course)}, at most {service.allowance.with_noun("text")} a pupil\n",
     layout.everyone_heading(everyone) + section(everyone, has_recaps),
     layout.least_access_heading(least_access, evenings_limit) + section(least_access, has_recaps),
     legend,

@@ -1,6 +1,6 @@
 import ./comparison { Traffic }
 import ./sample { Sample }
-import ./fixtures { course_of, usual_setup }
+import ./fixtures { course_of, usual_service }
 
 const traffic = Traffic {
   questions: 45,
@@ -86,8 +86,8 @@ test "the least-access section has those pupils' own figures, and their own verd
       .map(outcome => Outcome { ..outcome, traffic: unanswered }),
   }
 
-  setup = usual_setup(course_of("A,,5,\n"), 9)
-  expect render(setup, Comparison { everyone, least_access, evenings_limit: 5 }) == """
+  comparison = Comparison { everyone, least_access, evenings_limit: 5 }
+  expect render(course_of("A,,5,\n"), usual_service(9), comparison) == """
     1 topic, 30 days from 2027-01-04 to the exam on 2027-02-03, at most 9 texts a pupil
 
     Everyone: 120 pupils (15.0 phone evenings on average)

@@ -1,14 +1,14 @@
 // That the order says nothing about the pupil is tested in pupil.tests, which can see the memory.
-import ./fixtures { course_of, usual_setup, with_access }
+import ./fixtures { course_of, usual_service, usual_setup, with_access }
 import ./schedule { Kind }
 import ./term { Setup }
 import ./tutor { Service }
 
 // The topics that a pupil with no phone is asked about, one a day.
 fn order_asked(course: Course, kind: Kind, seed: Int, number: Int) -> List<TopicId> {
-  no_phone = with_access(usual_setup(course, 1000), 0, 0)
-  setup = Setup { ..no_phone, service: Service { ..no_phone.service, move_on_after: 1 }, seed }
-  term.run(setup, kind, number).tutor.markbook.entries.map(entry => entry.question.topic)
+  no_phone = Setup { ..with_access(usual_setup(course), 0, 0), seed }
+  daily = Service { ..usual_service(1000), move_on_after: 1 }
+  term.run(no_phone, daily, kind, number).tutor.markbook.entries.map(entry => entry.question.topic)
 }
 
 // Each place should go, with equal chance, to any topic of the earliest day left whose

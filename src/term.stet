@@ -9,7 +9,8 @@ import ./schedule { Kind }
 import ./starting_order
 import ./tutor { Service, Tutor }
 
-pub data Setup { course: Course, service: Service, population: Population, seed: Int }
+// What stays the same whichever service is tried: the course, and the pupils who are invented.
+pub data Setup { course: Course, population: Population, seed: Int }
 
 pub type Event = sent(Message) | has_phone | answered(Answer) | arrived(Reply, Mark?)
 
@@ -22,14 +23,14 @@ pub type Term {
 }
 
 // Runs the term of the pupil with this number, up to the exam.
-pub fn run(setup: read Setup, kind: Kind, number: Int) -> Term {
+pub fn run(setup: read Setup, service: Service, kind: Kind, number: Int) -> Term {
   // The pupil is never sent more than the allowance that the staff set.
-  claim result.tutor.outbox.sent.size <= setup.service.allowance
+  claim result.tutor.outbox.sent.size <= service.allowance
 
   // With recaps, every lesson in the term gets one, if the allowance has a text for each.
   spec lessons = starting_order.draw(setup.course, setup.seed, number)
     .filter(topic => 0 <= setup.course.topics[topic].lesson_day < setup.course.days)
-  claim if setup.service.has_recaps and lessons.size <= setup.service.allowance {
+  claim if service.has_recaps and lessons.size <= service.allowance {
     every topic in lessons { result.tutor.outbox.sent.has(:recap(topic)) }
   }
 
@@ -38,12 +39,7 @@ pub fn run(setup: read Setup, kind: Kind, number: Int) -> Term {
   // It starts from the pupil's drawn order, which is the same under every schedule.
   claim identical(
     tutor_alone(
-      Tutor(
-        setup.course,
-        setup.service,
-        kind,
-        starting_order.draw(setup.course, setup.seed, number),
-      ),
+      Tutor(setup.course, service, kind, starting_order.draw(setup.course, setup.seed, number)),
       result.pupil.replies,
       setup.course.days,
     ),
@@ -54,7 +50,7 @@ pub fn run(setup: read Setup, kind: Kind, number: Int) -> Term {
   claim result.is_of(setup, number)
 
   order = starting_order.draw(setup.course, setup.seed, number)
-  tutor = Tutor(setup.course, setup.service, kind, order)
+  tutor = Tutor(setup.course, service, kind, order)
   var term = Term {
     pupil: Pupil.invent(setup.course, setup.population, setup.seed, number),
     new_tutor: proof_only(tutor),
@@ -63,12 +59,12 @@ pub fn run(setup: read Setup, kind: Kind, number: Int) -> Term {
 
   for day in 0..setup.course.days {
     invariant term.is_in_step(day) and term.is_of(setup, number)
-    invariant if setup.service.has_recaps and lessons.size <= setup.service.allowance {
+    invariant if service.has_recaps and lessons.size <= service.allowance {
       every topic in lessons { term.tutor.is_recap_safe(topic, day) }
     }
 
     term.run_morning(day)
-    term.run_evening(day, setup.service.choices)
+    term.run_evening(day, service.choices)
   }
 
   term

@@ -4,7 +4,7 @@ import ../comparison
 import ../layout
 import ../pupil { Population }
 import ../report
-import ../fixtures { course_of, usual_setup }
+import ../fixtures { course_of, usual_service, usual_setup }
 import ../schedule { Kind }
 import ../term { Setup }
 import ../tutor { Service }
@@ -15,7 +15,6 @@ const two_topics = "A,,9,\nB,A,4,\n"
 test "each option reaches the simulation" with scenarios {
   setup = Setup {
     course: course_of(two_topics),
-    service: Service { allowance: 25, choices: 3, remind_after: 2, move_on_after: 5 },
     population: Population {
       least_access: 15,
       most_access: 70,
@@ -26,7 +25,8 @@ test "each option reaches the simulation" with scenarios {
     seed: 8,
   }
 
-  expected = report.render(setup, comparison.compare(setup, 12))
+  service = Service { allowance: 25, choices: 3, remind_after: 2, move_on_after: 5 }
+  expected = report.render(setup.course, service, comparison.compare(setup, service, 12))
   options = "--exam 2027-02-03 --allowance 25 --choices 3 --remind-after 2 --move-on-after 5 "
     + "--least-access 15 --most-access 70 --late 35 --overlooked 5 --forgetting 150 "
     + "--seed 8 --pupils 12"
@@ -81,9 +81,10 @@ test "the diary shows the same pupil as the report, under each schedule" with sc
 }
 
 test "the diary is of the pupil with that number, whatever --pupils is" with scenarios {
-  setup = usual_setup(course_of(two_topics), 25)
+  setup = usual_setup(course_of(two_topics))
   endings = Kind.all.map(kind => {
-    "Expected exam recall is {layout.percent(term.run(setup, kind, 7).exam_recall())}."
+    recall = term.run(setup, usual_service(25), kind, 7).exam_recall()
+    "Expected exam recall is {layout.percent(recall)}."
   })
 
   options = "--exam 2027-02-03 --allowance 25 --pupils 2 --diary 7"
