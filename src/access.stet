@@ -8,7 +8,7 @@ import ./pupil { streakiness }
 const slices = 100
 
 // The fewest phone evenings that take in a quarter of all the pupils who could be invented.
-pub fn usual_limit(days: Int, least_access: Percent, most_access: Percent) -> Int {
+pub fn quarter_limit(days: Int, least_access: Percent, most_access: Percent) -> Int {
   days.partition_point(limit => share_within(limit, days, least_access, most_access) < 0.25)
 }
 

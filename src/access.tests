@@ -6,18 +6,18 @@ type Days = Int where 1 <= it <= 120
 
 test "the limit is one that the plain model allows" (days: Days, access: [Percent; 2]) {
   [least, most] = access.sorted() else panic("there are two")
-  expect phone_model.allowed_limits(days, least, most).has(usual_limit(days, least, most))
+  expect phone_model.allowed_limits(days, least, most).has(quarter_limit(days, least, most))
 }
 
 test "so it is when the phone is hardly ever there, or hardly ever away" {
   days = each(1, 2, 30, 400)
   (least, most) = each((0, 0), (0, 1), (1, 1), (0, 100), (99, 99), (99, 100), (100, 100))
-  expect phone_model.allowed_limits(days, least, most).has(usual_limit(days, least, most))
+  expect phone_model.allowed_limits(days, least, most).has(quarter_limit(days, least, most))
 }
 
 test "in the longest term, the limit is a quarter of the way up the range of access" {
   // So many evenings leave next to nothing to chance.
-  expect 0.292 <= F64(usual_limit(3_652_058, 10, 90)) / 3_652_058.0 <= 0.308
+  expect 0.292 <= F64(quarter_limit(3_652_058, 10, 90)) / 3_652_058.0 <= 0.308
 }
 
 // This is what notices if pupils come to be invented in some other way.

@@ -34,35 +34,46 @@ pub data Group {
   outcomes: List<Outcome>,
 }
 
-// The least-access pupils are those with the phone on at most `evenings_limit` evenings.
+// The least-access pupils are those with the phone on at most `evenings_limit` evenings. That's the
+// cohort's `quarter_limit`, unless it had to rise because none of these pupils is within it.
 pub data Comparison { everyone: Group, least_access: Group, evenings_limit: Int }
 
-pub fn compare(setup: Setup, service: Service, pupils: PupilCount) -> Comparison {
+// The first so many pupils that a setup invents. Any number of services can be tried on them.
+pub type Cohort {
+  setup: read Setup,
+  pupils: PupilCount,
+  quarter_limit: Int,  // It comes from the term and the range of access, and not from these pupils.
+}
+
+pub fn Cohort.new(setup: read Setup, pupils: PupilCount) -> Cohort {
+  population = setup.population
+  quarter_limit =
+    access.quarter_limit(setup.course.days, population.least_access, population.most_access)
+  Cohort { setup, pupils, quarter_limit }
+}
+
+pub fn compare(cohort: Cohort, service: Service) -> Comparison {
   // Pupils with the same number of phone evenings are pooled, so memory doesn't grow with `pupils`.
   pools = parallel.fold(
-    pupils,
+    cohort.pupils,
     parts,
     Map<Int, Group>(),
-    (edit pools, at) => pool(edit pools, one_pupil(setup, service, at + 1)),
+    (edit pools, at) => pool(edit pools, one_pupil(cohort.setup, service, at + 1)),
     (edit pools, take later) => {
       for _, group in later { pool(edit pools, group) }
     },
   )
 
-  population = setup.population
-  grouped(
-    pools.values().sorted_by(group => group.most_evenings),
-    access.usual_limit(setup.course.days, population.least_access, population.most_access),
-  )
+  grouped(pools.values().sorted_by(group => group.most_evenings), cohort.quarter_limit)
 }
 
 // Makes the two groups from pools of pupils who have the same number of phone evenings.
-fn grouped(rising: [Group], usual_limit: Int) -> Comparison {
+fn grouped(rising: [Group], quarter_limit: Int) -> Comparison {
   proved require every group in rising { rising[0].most_evenings <= group.most_evenings }
 
   // The pupils only move the limit if none is within it, and then to the fewest that any has.
-  claim if any group in rising { group.most_evenings <= usual_limit } {
-    result.evenings_limit == usual_limit
+  claim if any group in rising { group.most_evenings <= quarter_limit } {
+    result.evenings_limit == quarter_limit
   } else {
     result.evenings_limit == rising.map(group => group.most_evenings).min()
   }
@@ -74,7 +85,7 @@ fn grouped(rising: [Group], usual_limit: Int) -> Comparison {
       .filter(group => group.most_evenings <= result.evenings_limit)
       .sum(group => group.pupils)
 
-  evenings_limit = max(usual_limit, rising[0].most_evenings)
+  evenings_limit = max(quarter_limit, rising[0].most_evenings)
   within = rising.filter(group => group.most_evenings <= evenings_limit)
   Comparison { everyone: merged(rising), least_access: merged(within), evenings_limit }
 }

@@ -52,7 +52,7 @@ test "both groups match a plain count over their pupils" {
   // Of all such pupils, 19% have the phone on at most 2 evenings, and 28% on at most 3.
   limit = max(3, evenings.sorted()[0])
 
-  comparison = compare(setup, service, pupils)
+  comparison = compare(Cohort(setup, pupils), service)
   expect_group(comparison.everyone, setup, service, numbers)
   expect_group(
     comparison.least_access,
@@ -65,7 +65,7 @@ test "both groups match a plain count over their pupils" {
 test "if everyone has the same access, everyone has the least" {
   access = each(0, 100)
   setup = with_access(short_term(), access, access)
-  expect compare(setup, usual_service(15), 8).least_access.pupils == 8
+  expect compare(Cohort(setup, 8), usual_service(15)).least_access.pupils == 8
 }
 
 type Few = Int where 1 <= it <= 40
@@ -90,7 +90,7 @@ test "every run has the same limit, unless nobody is within it, and its group is
     setup = Setup { ..usual, seed }
     numbers = List.filled_by(pupils, at => Int(at) + 1)
     evenings = numbers.map(number => term.run(setup, service, :fixed, number).phone_evenings())
-    comparison = compare(setup, service, pupils)
+    comparison = compare(Cohort(setup, pupils), service)
     shown = limit_shown(setup, service, comparison)
 
     // One of the allowed limits has to explain all of the runs.

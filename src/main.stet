@@ -6,7 +6,7 @@ import system
 import time
 import ./advice { Goal }
 import ./arguments
-import ./comparison { PupilCount }
+import ./comparison { Cohort, PupilCount }
 import ./course
 import ./diary
 import ./percentages { Percent }
@@ -144,11 +144,13 @@ fn main() -> u8 {
 
   service = request.services[0]
   output = match request.output {
-    :report =>
-      report.render(setup.course, service, comparison.compare(setup, service, options.pupils))
+    :report => {
+      tried = comparison.compare(Cohort(setup, options.pupils), service)
+      report.render(setup.course, service, tried)
+    }
     :diary(number) => Kind.all.map(kind => diary.render(setup, service, kind, number)).join("\n")
     :plans(price, goal) => {
-      tried = plans.tabulate(setup, request.services, options.pupils, price)
+      tried = plans.tabulate(Cohort(setup, options.pupils), request.services, price)
       plan_report.render(setup.course, price, tried, goal)
     }
   }

@@ -1,10 +1,9 @@
 // Tries whole plans on the same pupils, and works out what each costs and how much is recalled.
-import ./comparison { Comparison, Group, PupilCount }
+import ./comparison { Cohort, Comparison, Group }
 import ./outbox { Allowance }
 import ./percentages { Points, points }
 import ./sample { Sample }
 import ./schedule { Kind }
-import ./term { Setup }
 import ./tutor { Choices, Service, Wait }
 
 pub type Shillings = Decimal(2)
@@ -45,8 +44,8 @@ pub fn services(
   })
 }
 
-// Tries the setup's pupils with no texts, and with each schedule under each of these services.
-pub fn tabulate(setup: Setup, services: [Service], pupils: PupilCount, price: Price) -> Table {
+// Tries the cohort's pupils with no texts, and with each schedule under each of these services.
+pub fn tabulate(cohort: Cohort, services: [Service], price: Price) -> Table {
   require not services.is_empty()
 
   // No plan is left out, and there's no row to spare.
@@ -59,10 +58,10 @@ pub fn tabulate(setup: Setup, services: [Service], pupils: PupilCount, price: Pr
   }
 
   // A plan's figures come from the comparison that the report prints for its service. That has the
-  // setup's pupils, and doesn't depend on the other services.
+  // cohort's pupils, and doesn't depend on the other services.
   claim every row in result.rows {
     if row.plan is :texts(kind, service) {
-      if comparison.compare(setup, service, pupils) returns tried {
+      if comparison.compare(cohort, service) returns tried {
         if figures_of(tried, kind, price) returns figures { row.figures == figures }
       }
     }
@@ -70,10 +69,10 @@ pub fn tabulate(setup: Setup, services: [Service], pupils: PupilCount, price: Pr
 
   // Each service gets a whole comparison of its own, just as it does in the report. Adding the
   // pupils up in any other way could round differently.
-  baseline = comparison.compare(setup, services[0], pupils)
+  baseline = comparison.compare(cohort, services[0])
   var rows = [row_without_texts(baseline)] + rows_of(baseline, services[0], price)
   for service in services[1..] {
-    rows.append(rows_of(comparison.compare(setup, service, pupils), service, price))
+    rows.append(rows_of(comparison.compare(cohort, service), service, price))
   }
 
   Table { baseline, rows: rows.sorted_by(row => row.figures.cost) }

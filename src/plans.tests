@@ -1,5 +1,6 @@
 import ./fixtures { row_of, short_term, usual_service }
 import ./report
+import ./term { Setup }
 
 type Small = Int where 1 <= it <= 4
 
@@ -34,7 +35,7 @@ test "each combination is listed once and in order, however the lists are writte
 test "each plan's recall is the report's, whichever other plans are listed" {
   setup = short_term()
   listed = services([6, 15], [1, none], [2, 7], 4, has_recaps: each(false, true))[each(0, 3, 7)..]
-  rows = tabulate(setup, listed, 5, 1).rows
+  rows = tabulate(Cohort(setup, 5), listed, 1).rows
   expect rows.size == 1 + 3 * listed.size
   for row in rows {
     (name, service) = match row.plan {
@@ -42,7 +43,7 @@ test "each plan's recall is the report's, whichever other plans are listed" {
       :texts(kind, service) => (kind.name, service)
     }
 
-    reported = report.render(setup.course, service, comparison.compare(setup, service, 5))
+    reported = report.render(setup.course, service, comparison.compare(Cohort(setup, 5), service))
       .lines()
       .filter_map(line => line.strip_prefix(name))
       .map(rest => "{rest.trim().cut(' ').0}")
@@ -53,9 +54,9 @@ test "each plan's recall is the report's, whichever other plans are listed" {
 test "every plan has the groups that head the table, and keeps to its own allowance" (seed: Int) {
   setup = Setup { ..short_term(), seed }
   listed = services([2, 3, 15], [1], [1, 7], 4, has_recaps: each(false, true))
-  baseline = tabulate(setup, listed, 6, 1).baseline
+  baseline = tabulate(Cohort(setup, 6), listed, 1).baseline
   for service in listed {
-    tried = comparison.compare(setup, service, 6)
+    tried = comparison.compare(Cohort(setup, 6), service)
     expect tried.evenings_limit == baseline.evenings_limit
     for (own, shown) in [
       (tried.everyone, baseline.everyone),
@@ -70,7 +71,7 @@ test "every plan has the groups that head the table, and keeps to its own allowa
 test "a cost is the least whole number of cents that pays for every text sent" (price: Price) {
   setup = short_term()
   service = usual_service(15, has_recaps: each(false, true))
-  for row in tabulate(setup, [service], 7, price).rows {
+  for row in tabulate(Cohort(setup, 7), [service], price).rows {
     texts = match row.plan {
       :no_texts => 0
       :texts(kind, _) => List
@@ -83,8 +84,9 @@ test "a cost is the least whole number of cents that pays for every text sent" (
 }
 
 test "recaps leave the row for no texts as it is" {
+  setup = short_term()
   [without, with_recaps] = [false, true].map(has_recaps => {
-    tabulate(short_term(), [usual_service(15, has_recaps)], 40, 1).rows
+    tabulate(Cohort(setup, 40), [usual_service(15, has_recaps)], 1).rows
   }) else panic("there are two tables")
 
   expect without[0].plan is :no_texts and with_recaps[0] == without[0]
@@ -98,7 +100,8 @@ test "among equal costs, no texts is first, and then each service's schedules in
     for kind in [Kind.fixed, Kind.boxes, Kind.adaptive] { expected.push(:texts(kind, service)) }
   }
 
-  expect tabulate(short_term(), listed, 2, 1).rows.map(row => row.plan) == expected
+  setup = short_term()
+  expect tabulate(Cohort(setup, 2), listed, 1).rows.map(row => row.plan) == expected
 }
 
 test "a plan is beaten by the least gain in any figure, unless there's a loss in another" {

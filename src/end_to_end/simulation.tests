@@ -1,6 +1,6 @@
 // That the report and the diary show the simulation that was asked for.
 import server/scenarios { CommandResult }
-import ../comparison
+import ../comparison { Cohort }
 import ../layout
 import ../pupil { Population }
 import ../report
@@ -26,7 +26,7 @@ test "each option reaches the simulation" with scenarios {
   }
 
   service = Service { allowance: 25, choices: 3, remind_after: 2, move_on_after: 5 }
-  expected = report.render(setup.course, service, comparison.compare(setup, service, 12))
+  expected = report.render(setup.course, service, comparison.compare(Cohort(setup, 12), service))
   options = "--exam 2027-02-03 --allowance 25 --choices 3 --remind-after 2 --move-on-after 5 "
     + "--least-access 15 --most-access 70 --late 35 --overlooked 5 --forgetting 150 "
     + "--seed 8 --pupils 12"
