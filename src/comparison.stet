@@ -25,14 +25,15 @@ pub data Traffic {
 // How one schedule did. `leads` has its exam recall less each schedule's, pupil by pupil.
 pub data Outcome { kind: Kind, recall: Sample, leads: List<Sample>, traffic: Traffic }
 
-// `outcomes`, like `leads`, is in the order of `Kind.all`.
-pub data Group {
+// Who is in a group. That's the same under every service and schedule.
+pub data Members {
   pupils: Int,
-  phone_evenings: Int,
-  most_evenings: Int,
-  recall_without_texts: Sample,
-  outcomes: List<Outcome>,
+  phone_evenings: Int,  // This is their total.
+  most_evenings: Int,   // This is the most that any one of them has.
 }
+
+// `outcomes`, like `leads`, is in the order of `Kind.all`.
+pub data Group { members: Members, recall_without_texts: Sample, outcomes: List<Outcome> }
 
 // The least-access pupils are those with the phone on at most `evenings_limit` evenings. That's the
 // cohort's `quarter_limit`, unless it had to rise because none of these pupils is within it.
@@ -64,29 +65,31 @@ pub fn compare(cohort: Cohort, service: Service) -> Comparison {
     },
   )
 
-  grouped(pools.values().sorted_by(group => group.most_evenings), cohort.quarter_limit)
+  grouped(pools.values().sorted_by(group => group.members.most_evenings), cohort.quarter_limit)
 }
 
 // Makes the two groups from pools of pupils who have the same number of phone evenings.
 fn grouped(rising: [Group], quarter_limit: Int) -> Comparison {
-  proved require every group in rising { rising[0].most_evenings <= group.most_evenings }
+  proved require every group in rising {
+    rising[0].members.most_evenings <= group.members.most_evenings
+  }
 
   // The pupils only move the limit if none is within it, and then to the fewest that any has.
-  claim if any group in rising { group.most_evenings <= quarter_limit } {
+  claim if any group in rising { group.members.most_evenings <= quarter_limit } {
     result.evenings_limit == quarter_limit
   } else {
-    result.evenings_limit == rising.map(group => group.most_evenings).min()
+    result.evenings_limit == rising.map(group => group.members.most_evenings).min()
   }
 
   // Nobody over the limit is in the group, and nobody within it is left out.
-  claim result.least_access.most_evenings <= result.evenings_limit
-  claim result.least_access.pupils
+  claim result.least_access.members.most_evenings <= result.evenings_limit
+  claim result.least_access.members.pupils
     == rising
-      .filter(group => group.most_evenings <= result.evenings_limit)
-      .sum(group => group.pupils)
+      .filter(group => group.members.most_evenings <= result.evenings_limit)
+      .sum(group => group.members.pupils)
 
-  evenings_limit = max(quarter_limit, rising[0].most_evenings)
-  within = rising.filter(group => group.most_evenings <= evenings_limit)
+  evenings_limit = max(quarter_limit, rising[0].members.most_evenings)
+  within = rising.filter(group => group.members.most_evenings <= evenings_limit)
   Comparison { everyone: merged(rising), least_access: merged(within), evenings_limit }
 }
 
@@ -114,9 +117,7 @@ fn one_pupil(setup: Setup, service: Service, number: Int) -> Group {
   terms = Kind.all.map(kind => term.run(setup, service, kind, number))
   recalls = terms.map(run => run.exam_recall())
   Group {
-    pupils: 1,
-    phone_evenings: evenings,
-    most_evenings: evenings,
+    members: Members { pupils: 1, phone_evenings: evenings, most_evenings: evenings },
     recall_without_texts: Sample.of(left_alone.exam_recall()),
     outcomes: Kind.all.map(kind => Outcome {
       kind,
@@ -146,10 +147,10 @@ fn traffic_of(run: Term) -> Traffic {
 }
 
 fn pool(edit pools: Map<Int, Group>, group: Group) {
-  if edit pools.get(group.most_evenings) is some(peers) {
+  if edit pools.get(group.members.most_evenings) is some(peers) {
     peers.merge(group)
   } else {
-    pools[group.most_evenings] = group
+    pools[group.members.most_evenings] = group
   }
 }
 
@@ -160,11 +161,15 @@ fn merged(groups: [Group]) -> Group {
 }
 
 fn Group.merge(edit self, other: Group) {
+  @members.merge(other.members)
+  @recall_without_texts.merge(other.recall_without_texts)
+  for at, outcome in other.outcomes { @outcomes[at].merge(outcome) }
+}
+
+fn Members.merge(edit self, other: Members) {
   @pupils += other.pupils
   @phone_evenings += other.phone_evenings
   @most_evenings = max(@most_evenings, other.most_evenings)
-  @recall_without_texts.merge(other.recall_without_texts)
-  for at, outcome in other.outcomes { @outcomes[at].merge(outcome) }
 }
 
 fn Outcome.merge(edit self, other: Outcome) {

@@ -17,9 +17,9 @@ fn count_events(terms: [Term], test: fn(Event) -> Bool) -> Int {
 // Works out a group's figures from the logs of these pupils, one at a time.
 fn expect_group(group: Group, setup: Setup, service: Service, numbers: [Int]) {
   alone = numbers.map(number => term.run(setup, with_no_allowance(service), :fixed, number))
-  expect group.pupils == numbers.size
-  expect group.phone_evenings == count_events(alone, event => event is :has_phone)
-  expect group.most_evenings == alone.map(run => run.phone_evenings()).max()
+  expect group.members.pupils == numbers.size
+  expect group.members.phone_evenings == count_events(alone, event => event is :has_phone)
+  expect group.members.most_evenings == alone.map(run => run.phone_evenings()).max()
   expect is_mean(group.recall_without_texts, alone.map(run => run.exam_recall()))
 
   expect group.outcomes.map(outcome => outcome.kind) == Kind.all
@@ -65,7 +65,7 @@ test "both groups match a plain count over their pupils" {
 test "if everyone has the same access, everyone has the least" {
   access = each(0, 100)
   setup = with_access(short_term(), access, access)
-  expect compare(Cohort(setup, 8), usual_service(15)).least_access.pupils == 8
+  expect compare(Cohort(setup, 8), usual_service(15)).least_access.members.pupils == 8
 }
 
 type Few = Int where 1 <= it <= 40

@@ -1,6 +1,6 @@
 // The headings and the forms of figures that the report, the table of plans and the diary share.
 import unicode
-import ./comparison { Group }
+import ./comparison { Members }
 import ./course { Course }
 import ./percentages { points }
 
@@ -9,17 +9,17 @@ pub fn term_summary(course: Course) -> Text {
     + "to the exam on {course.date(course.days)}"
 }
 
-pub fn everyone_heading(group: Group) -> Text {
-  "Everyone: {group.pupils.with_noun("pupil")} ({mean_evenings(group)})\n"
+pub fn everyone_heading(members: Members) -> Text {
+  "Everyone: {members.pupils.with_noun("pupil")} ({mean_evenings(members)})\n"
 }
 
-pub fn least_access_heading(group: Group, evenings_limit: Int) -> Text {
-  "Least phone access: {group.pupils.with_noun("pupil")}, "
-    + "with the phone on at most {evenings_limit.with_noun("evening")} ({mean_evenings(group)})\n"
+pub fn least_access_heading(members: Members, evenings_limit: Int) -> Text {
+  "Least phone access: {members.pupils.with_noun("pupil")}, "
+    + "with the phone on at most {evenings_limit.with_noun("evening")} ({mean_evenings(members)})\n"
 }
 
-fn mean_evenings(group: Group) -> Text {
-  "{mean(group.phone_evenings, group.pupils)} phone evenings on average"
+fn mean_evenings(members: Members) -> Text {
+  "{mean(members.phone_evenings, members.pupils)} phone evenings on average"
 }
 
 // The first row names the columns. Every column but the first is aligned to the right.

@@ -1,21 +1,19 @@
 // Lays out the table of plans for the staff to read.
 import ./advice { Goal }
-import ./comparison { Comparison }
 import ./course { Course }
 import ./layout
 import ./plans { Plan, Price, Recall, Row, Table }
 import ./tutor { Service }
 
 pub fn render(course: Course, price: Price, tried: Table, goal: Goal) -> Text {
-  Comparison { everyone, least_access, evenings_limit } = tried.baseline
   var lines: List<List<Text>> = [columns]
   for at, is_unbeaten in plans.unbeaten(tried.rows) {
     lines.push(cells(tried.rows[at], is_unbeaten))
   }
 
   "{layout.term_summary(course)}, at {price} a text\n\n"
-    + layout.everyone_heading(everyone)
-    + layout.least_access_heading(least_access, evenings_limit)
+    + layout.everyone_heading(tried.everyone)
+    + layout.least_access_heading(tried.least_access, tried.evenings_limit)
     + layout.format_figures(lines)
     + recommendation(tried.rows, goal)
     + "\n{legend}"

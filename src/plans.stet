@@ -1,5 +1,5 @@
 // Tries whole plans on the same pupils, and works out what each costs and how much is recalled.
-import ./comparison { Cohort, Comparison, Group }
+import ./comparison { Cohort, Comparison, Group, Members }
 import ./outbox { Allowance }
 import ./percentages { Points, points }
 import ./sample { Sample }
@@ -17,8 +17,8 @@ pub data Recall { mean: Points, margin: Points? }
 pub data Figures { cost: Shillings, everyone: Recall, least_access: Recall }
 pub data Row { plan: Plan, figures: Figures }
 
-// `baseline` is any one service's comparison, for what they all share: who is in each group.
-pub data Table { baseline: Comparison, rows: List<Row> }
+// Every plan has the same two groups. The least-access one is within `evenings_limit`.
+pub data Table { everyone: Members, least_access: Members, evenings_limit: Int, rows: List<Row> }
 
 // Every combination once, in the order that settles a tie in cost.
 pub fn services(
@@ -69,13 +69,18 @@ pub fn tabulate(cohort: Cohort, services: [Service], price: Price) -> Table {
 
   // Each service gets a whole comparison of its own, just as it does in the report. Adding the
   // pupils up in any other way could round differently.
-  baseline = comparison.compare(cohort, services[0])
-  var rows = [row_without_texts(baseline)] + rows_of(baseline, services[0], price)
+  first = comparison.compare(cohort, services[0])
+  var rows = [row_without_texts(first)] + rows_of(first, services[0], price)
   for service in services[1..] {
     rows.append(rows_of(comparison.compare(cohort, service), service, price))
   }
 
-  Table { baseline, rows: rows.sorted_by(row => row.figures.cost) }
+  Table {
+    everyone: first.everyone.members,
+    least_access: first.least_access.members,
+    evenings_limit: first.evenings_limit,
+    rows: rows.sorted_by(row => row.figures.cost),
+  }
 }
 
 fn row_without_texts(tried: Comparison) -> Row {
@@ -105,11 +110,12 @@ fn mean_cost(group: Group, kind: Kind, price: Shillings) -> Shillings {
   // Rounding never hides part of the bill, and adds less than a cent for each pupil.
   spec sent = group.outcomes[Int(kind)].traffic
   spec bill = price.units * (sent.questions + sent.feedback + sent.reminders + sent.recaps)
-  claim if group.pupils >= 1 { bill <= result.units * group.pupils < bill + group.pupils }
+  spec pupils = group.members.pupils
+  claim if pupils >= 1 { bill <= result.units * pupils < bill + pupils }
 
   traffic = group.outcomes[Int(kind)].traffic
   texts = traffic.questions + traffic.feedback + traffic.reminders + traffic.recaps
-  price.mul_div(texts, group.pupils, :ceiling) else panic("a pupil's texts fit in memory")
+  price.mul_div(texts, group.members.pupils, :ceiling) else panic("a pupil's texts fit in memory")
 }
 
 fn as_printed(recall: Sample) -> Recall {

@@ -54,15 +54,16 @@ test "each plan's recall is the report's, whichever other plans are listed" {
 test "every plan has the groups that head the table, and keeps to its own allowance" (seed: Int) {
   setup = Setup { ..short_term(), seed }
   listed = services([2, 3, 15], [1], [1, 7], 4, has_recaps: each(false, true))
-  baseline = tabulate(Cohort(setup, 6), listed, 1).baseline
+  shown = tabulate(Cohort(setup, 6), listed, 1)
+  first = comparison.compare(Cohort(setup, 6), listed[0])
   for service in listed {
     tried = comparison.compare(Cohort(setup, 6), service)
-    expect tried.evenings_limit == baseline.evenings_limit
-    for (own, shown) in [
-      (tried.everyone, baseline.everyone),
-      (tried.least_access, baseline.least_access),
+    expect tried.evenings_limit == shown.evenings_limit
+    for (own, members, without_texts) in [
+      (tried.everyone, shown.everyone, first.everyone.recall_without_texts),
+      (tried.least_access, shown.least_access, first.least_access.recall_without_texts),
     ] {
-      expect Group { ..own, outcomes: [] } == Group { ..shown, outcomes: [] }
+      expect own.members == members and own.recall_without_texts == without_texts
       expect own.outcomes.all(outcome => outcome.traffic.most_texts <= service.allowance)
     }
   }

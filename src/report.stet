@@ -11,8 +11,9 @@ pub fn render(course: Course, service: Service, comparison: Comparison) -> Text 
   has_recaps = service.has_recaps
   [
     "{layout.term_summary(course)}, at most {service.allowance.with_noun("text")} a pupil\n",
-    layout.everyone_heading(everyone) + section(everyone, has_recaps),
-    layout.least_access_heading(least_access, evenings_limit) + section(least_access, has_recaps),
+    layout.everyone_heading(everyone.members) + section(everyone, has_recaps),
+    layout.least_access_heading(least_access.members, evenings_limit)
+      + section(least_access, has_recaps),
     legend,
   ].join("\n")
 }
@@ -44,7 +45,7 @@ fn section(group: Group, has_recaps: Bool) -> Text {
     ["no texts", percent(group.recall_without_texts.mean)],
   ]
   for outcome in group.outcomes {
-    rows.push(columns.map(column => cell(column, outcome, group.pupils)))
+    rows.push(columns.map(column => cell(column, outcome, group.members.pupils)))
   }
 
   layout.format_figures(rows) + "{verdict(group.outcomes)}\n"

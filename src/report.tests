@@ -1,4 +1,4 @@
-import ./comparison { Traffic }
+import ./comparison { Members, Traffic }
 import ./sample { Sample }
 import ./fixtures { course_of, usual_service }
 
@@ -36,14 +36,13 @@ fn alternating(pairs: Int, one: F64, other: F64) -> Sample {
 
 test "each figure is in its own column" {
   group = Group {
-    pupils: 10,
-    phone_evenings: 123,
-    most_evenings: 20,
+    members: Members { pupils: 10, phone_evenings: 123, most_evenings: 20 },
     recall_without_texts: Sample.of(0.1),
     outcomes: outcomes_of(5, [0.456, 0.5, 0.6], [0.456, 0.5, 0.6]),
   }
 
-  expect layout.everyone_heading(group) == "Everyone: 10 pupils (12.3 phone evenings on average)\n"
+  expect layout.everyone_heading(group.members)
+    == "Everyone: 10 pupils (12.3 phone evenings on average)\n"
   expect section(group, has_recaps: false).lines() == [
     "Schedule  Recall  Questions  Feedback  Reminders  Most  Unmatched",
     "no texts   10.0%",
@@ -68,9 +67,7 @@ test "each figure is in its own column" {
 
 test "the least-access section has those pupils' own figures, and their own verdict" {
   everyone = Group {
-    pupils: 120,
-    phone_evenings: 1800,
-    most_evenings: 28,
+    members: Members { pupils: 120, phone_evenings: 1800, most_evenings: 28 },
     recall_without_texts: Sample.of(0.2),
     outcomes: outcomes_of(60, [0.6, 0.7, 0.8], [0.6, 0.7, 0.8]),
   }
@@ -78,9 +75,7 @@ test "the least-access section has those pupils' own figures, and their own verd
   // These pupils never replied.
   unanswered = Traffic { ..traffic, feedback: 0, most_texts: 4, replies: 0, unmatched: 0 }
   least_access = Group {
-    pupils: 30,
-    phone_evenings: 90,
-    most_evenings: 4,
+    members: Members { pupils: 30, phone_evenings: 90, most_evenings: 4 },
     recall_without_texts: Sample.of(0.1),
     outcomes: outcomes_of(15, [0.5, 0.4, 0.3], [0.5, 0.4, 0.3])
       .map(outcome => Outcome { ..outcome, traffic: unanswered }),
