@@ -53,43 +53,48 @@ pub fn Cohort.new(setup: read Setup, pupils: PupilCount) -> Cohort {
   Cohort { setup, pupils, quarter_limit }
 }
 
+// The pupils who each have the phone on just this many evenings. Only their totals are kept, so
+// memory doesn't grow with the number of pupils.
+type Pool { evenings: Int, group: Group }
+  claim @group.members.most_evenings == @evenings
+
 pub fn compare(cohort: Cohort, service: Service) -> Comparison {
-  // Pupils with the same number of phone evenings are pooled, so memory doesn't grow with `pupils`.
-  pools = parallel.fold(
+  by_evenings = parallel.fold(
     cohort.pupils,
     parts,
-    Map<Int, Group>(),
-    (edit pools, at) => pool(edit pools, one_pupil(cohort.setup, service, at + 1)),
+    Map<Int, Pool>(),
+    (edit pools, at) => {
+      pupil = one_pupil(cohort.setup, service, at + 1)
+      add_pool(edit pools, Pool { evenings: pupil.members.phone_evenings, group: pupil })
+    },
     (edit pools, take later) => {
-      for _, group in later { pool(edit pools, group) }
+      for _, pool in later { add_pool(edit pools, pool) }
     },
   )
 
-  grouped(pools.values().sorted_by(group => group.members.most_evenings), cohort.quarter_limit)
+  grouped(by_evenings.values().sorted_by(pool => pool.evenings), cohort.quarter_limit)
 }
 
-// Makes the two groups from pools of pupils who have the same number of phone evenings.
-fn grouped(rising: [Group], quarter_limit: Int) -> Comparison {
-  proved require every group in rising {
-    rising[0].members.most_evenings <= group.members.most_evenings
-  }
+// Makes the two groups from the pools, which start with the fewest evenings.
+fn grouped(rising: [Pool], quarter_limit: Int) -> Comparison {
+  proved require every pool in rising { rising[0].evenings <= pool.evenings }
 
   // The pupils only move the limit if none is within it, and then to the fewest that any has.
-  claim if any group in rising { group.members.most_evenings <= quarter_limit } {
+  claim if any pool in rising { pool.evenings <= quarter_limit } {
     result.evenings_limit == quarter_limit
   } else {
-    result.evenings_limit == rising.map(group => group.members.most_evenings).min()
+    result.evenings_limit == rising.map(pool => pool.evenings).min()
   }
 
   // Nobody over the limit is in the group, and nobody within it is left out.
   claim result.least_access.members.most_evenings <= result.evenings_limit
   claim result.least_access.members.pupils
     == rising
-      .filter(group => group.members.most_evenings <= result.evenings_limit)
-      .sum(group => group.members.pupils)
+      .filter(pool => pool.evenings <= result.evenings_limit)
+      .sum(pool => pool.group.members.pupils)
 
-  evenings_limit = max(quarter_limit, rising[0].members.most_evenings)
-  within = rising.filter(group => group.members.most_evenings <= evenings_limit)
+  evenings_limit = max(quarter_limit, rising[0].evenings)
+  within = rising.filter(pool => pool.evenings <= evenings_limit)
   Comparison { everyone: merged(rising), least_access: merged(within), evenings_limit }
 }
 
@@ -146,17 +151,23 @@ fn traffic_of(run: Term) -> Traffic {
   }
 }
 
-fn pool(edit pools: Map<Int, Group>, group: Group) {
-  if edit pools.get(group.members.most_evenings) is some(peers) {
-    peers.merge(group)
+fn add_pool(edit pools: Map<Int, Pool>, pool: Pool) {
+  if edit pools.get(pool.evenings) is some(peers) {
+    peers.merge(pool)
   } else {
-    pools[group.members.most_evenings] = group
+    pools[pool.evenings] = pool
   }
 }
 
-fn merged(groups: [Group]) -> Group {
-  var total = groups[0]
-  for group in groups[1..] { total.merge(group) }
+fn Pool.merge(edit self, other: Pool) {
+  require other.evenings == @evenings
+
+  @group.merge(other.group)
+}
+
+fn merged(pools: [Pool]) -> Group {
+  var total = pools[0].group
+  for pool in pools[1..] { total.merge(pool.group) }
   total
 }
 
