@@ -8,7 +8,8 @@
    within its own allowance. A plan's recall is just what the report gives for its settings,
    whichever other plans are listed, and the same command always prints the same output.
 5. The pupils with the least phone access are shown on their own, and they're exactly those within
-   the limit. Neither the seed nor the number of pupils moves that limit, unless nobody is within it.
+   the limit. Neither the seed nor the number of pupils moves that limit, unless nobody is within
+   it.
 6. Nobody is asked about a topic before its lesson, or learns from a text without the phone.
 7. No pupil is asked about a topic while a question on it, sent less than 14 days before, is
    unanswered.
@@ -17,7 +18,8 @@
 9. A recommended plan never costs more than the budget or leaves either group short of the target,
    and no listed plan is a better choice by the rules for recommending one.
 10. No pupil is sent a topic's recap twice, or on any day but that of its lesson. With `--recaps`,
-    every pupil is sent every lesson's recap if the allowance has a text for each lesson in the term.
+    every pupil is sent every lesson's recap if the allowance has a text for each lesson in the
+    term.
 
 ## Other rules
 These are the ones that neither SPEC.md nor README.md gives.

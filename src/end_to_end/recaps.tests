@@ -1,6 +1,8 @@
 // When recaps go, and the texts that are set aside for them.
 import server/scenarios
-import ./harness { expect_diaries, expect_report, no_phone, printed_lines, staggered_topics }
+import ./harness {
+  expect_diaries, expect_report, maths, maths_term, no_phone, printed_lines, staggered_topics,
+}
 
 test "each lesson in the term gets a recap, which moves no wait" with scenarios {
   in_turn = """
@@ -217,4 +219,27 @@ test "a recap doesn't take the text that was left for feedback" with scenarios {
   lines = printed_lines(late_lessons, "--exam 2027-03-26 --allowance 20 --recaps --diary 10")
   marks = lines.count(line => line.contains("marks question"))
   expect marks > 0 and lines.count(line => line.contains("sends feedback")) == marks
+}
+
+test "a whole term of the maths example, with recaps" with scenarios {
+  shown = """
+    12 topics, 81 days from 2027-01-04 to the exam on 2027-03-26, at most 120 texts a pupil
+
+    Everyone: 1,000 pupils (40.0 phone evenings on average)
+    Schedule  Recall  Questions  Feedback  Reminders  Recaps  Most  Unmatched
+    no texts    6.2%
+    fixed      73.6%       42.1      40.5       10.6    12.0   120       6.2%
+    boxes      75.6%       42.2      40.6       10.6    12.0   120       6.2%
+    adaptive   76.2%       42.2      40.6       10.6    12.0   120       6.2%
+    Best: adaptive leads fixed by 2.6 ± 0.6 and boxes by 0.7 ± 0.6 points.
+
+    Least phone access: 255 pupils, with the phone on at most 24 evenings (15.7 phone evenings on average)
+    Schedule  Recall  Questions  Feedback  Reminders  Recaps  Most  Unmatched
+    no texts    6.1%
+    fixed      62.1%       31.3      29.0       11.8    12.0   120       6.6%
+    boxes      62.3%       31.4      29.0       11.8    12.0   119       6.4%
+    adaptive   63.9%       31.8      29.4       11.7    12.0   119       6.4%
+    Best: adaptive leads fixed by 1.8 ± 1.4 and boxes by 1.6 ± 1.5 points.
+    """
+  expect_report(maths, "{maths_term} --recaps", shown)
 }
