@@ -166,6 +166,9 @@ fn Pool.merge(edit self, other: Pool) {
 }
 
 fn merged(pools: [Pool]) -> Group {
+  claim any pool in pools { result.members.most_evenings == pool.evenings }
+  claim result.members.pupils == pools.sum(pool => pool.group.members.pupils)
+
   var total = pools[0].group
   for pool in pools[1..] { total.merge(pool.group) }
   total
